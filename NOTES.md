@@ -1,0 +1,17 @@
+# Notes
+
+## Open questions about the spec
+- **What is "upside down"?** Taken to mean painted side down. On a roof with no valleys an angled offcut fits nowhere until it's turned end for end, so that's allowed, but only for a profile whose ribs are the same both ways.
+- **Which shapes?** The spec names none. There are three, all on a rectangular building: mono (a lean-to), gable and hip. There are no valleys.
+- **Is the overhang level, or along the slope?** Taken as level, and the same on all four sides. That's the reading that gives longer sheets.
+- **Which sheets, laps and truck?** The spec gives no sizes. The defaults are typical figures and no mill's own, so a request can change each. The owner should check them against what the dealers sell.
+- **When is a reply too long?** When it's over 1,200 bytes, or over three times the size of its request. A UDP sender's address can be forged, and a server with no state has no other way to keep from flooding a stranger. A client pads its request with spaces to get the full size.
+
+## Rules that must always hold
+1. The sheets that I'm told to buy cover every face of my roof, with at least the overlap that I asked for.
+2. Nothing on the list is too long for the truck.
+3. No offcut has to go on upside down, or against its ribs, and no steel is counted on twice.
+4. Grouping only rounds lengths up, in whole millimeters, and never loses a sheet.
+5. A reply comes in one datagram, and is never more than three times the size of its request.
+6. If I send a request again, I get the same answer.
+7. A measurement that's missing, mistyped or out of range is refused, and never guessed.
