@@ -1,0 +1,3 @@
+# Sheets for This Roof
+
+A stateless UDP server that turns a few roof measurements into a list of sheet lengths.

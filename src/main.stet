@@ -1,0 +1,54 @@
+// sheets --listen HOST:PORT
+//
+// Answers each UDP datagram that describes a roof with one that lists the sheets to order. It keeps
+// nothing between requests, so a client that hears nothing just sends its request again.
+
+import cli
+import io
+import net
+import serving
+import tasks
+import ./reply
+
+const max_request_size = 1500
+
+data Options is cli.Cli {
+  listen: net.Address,  // where requests arrive, over UDP
+}
+
+data Datagram { sender: net.Peer, bytes: List<u8> }
+
+fn next_datagram(socket: net.Socket) -> tasks.Next<Datagram> {
+  var bytes = List<u8>()
+  match Udp.receive(socket, edit bytes, max_request_size) {
+    :ok(_, sender) => :ok(Datagram { sender, bytes })
+    :refused | :timed_out => :not_yet
+    :closed | :canceled | :malformed => :done
+  }
+}
+
+fn handle_datagram(socket: net.Socket, datagram: Datagram) {
+  text = reply.answer(datagram.bytes) else return
+
+  // A reply that can't be sent is like one that's lost on the way.
+  _ = Udp.reply(socket, datagram.sender, text)
+}
+
+// Returns true if it was canceled, and false if the socket failed.
+fn serve(socket: net.Socket) -> Bool {
+  tasks.workers<Datagram>(
+    limits: tasks.request_limits,
+    () => next_datagram(socket),
+    datagram => handle_datagram(socket, datagram),
+  )
+  tasks.is_canceled()
+}
+
+fn main() -> u8 {
+  Options { listen: address } = cli.read<Options>("sheets") catch e { return cli.report(e) }
+  _serving = serving.begin()
+  socket = net.listen_udp(address.host, address.port) catch e { return io.report(1, "sheets: {e}") }
+  Console.line("listening on {address}")
+  was_told_to_stop = tasks.cancel_when(() => serve(socket), () => { _ = Signal.wait_for_term() })
+  if was_told_to_stop { 0 } else { io.report(1, "sheets: the socket failed") }
+}

@@ -1,0 +1,49 @@
+// These tests run the real main on a simulated network and clock.
+import server/scenarios { checkpoint, send_sigterm, udp_connect_to, write_bytes }
+
+with scenarios
+
+const gable = "shape=gable length=8000 width=6000 pitch=30 overhang=600"
+
+fn with_server(scenario: fn()) {
+  scenarios.run(main, settings: ["--listen", "127.0.0.1:8090"], scenario)
+}
+
+// Sends a datagram, and returns what comes back within a second.
+fn send(client: Str, text: Str) -> Text {
+  udp_connect_to(client, 8090)
+  write_bytes(client, text, 1s).bytes().utf8_lossy()
+}
+
+test "a request is answered, and gets the same answer when it's sent again" {
+  with_server(() => {
+    first = send("dealer", "LIST a1 {gable}")
+    expect first.starts_with("OK a1\n") and first.contains("roof=76.5")
+    expect send("dealer", "LIST a2 shape=dome") == "ERR a2 invalid shape\n"
+    expect send("dealer", "LIST a1 {gable}") == first
+  })
+}
+
+test "dealers who ask at once each get their own answer" {
+  with_server(() => {
+    requests = List.filled_by(3, i => "LIST d{i} {gable.replace("8000", "{i + 5}000")}")
+    replies = simulate(only: [], () => tasks.map_index(3, i => send("dealer-{i}", requests[i])))
+    for i, request in requests { expect replies[i] == reply.answer(request) }
+  })
+}
+
+test "a datagram that isn't a request, or is too long, gets no reply" {
+  with_server(() => {
+    expect send("stranger", "ERR a1 invalid shape\n") == ""
+    expect send("stranger", "LIST a1 {gable}".pad_end(1501)) == ""
+    expect send("dealer", "LIST a1 {gable}".pad_end(1500)).starts_with("OK a1\n")
+  })
+}
+
+test "a shutdown is prompt" {
+  with_server(() => {
+    since = checkpoint()
+    send_sigterm()
+    expect since.exit_codes() == [0] and checkpoint().at - since.at < 1000
+  })
+}

@@ -1,0 +1,88 @@
+// Reads a request, such as `LIST k7 shape=hip length=8000 width=6000 pitch=30 overhang=600`.
+import decimal
+import ./roof { Overhang, Pitch, Roof, Shape, Wall }
+
+const max_name_size = 16
+
+pub type Verb = list
+
+// The part of a request that has to be right for it to get any reply.
+pub data Envelope { verb: Verb, id: Text, fields: List<Text> }
+
+pub data Request { roof: Roof }
+
+// Each case holds the name of the field that's at fault.
+pub type Refusal = missing(Text) | invalid(Text) | repeated(Text) | unknown(Text) | malformed
+
+pub fn Refusal.words(self) -> Text {
+  match self {
+    :missing(name) => "missing {name}"
+    :invalid(name) => "invalid {name}"
+    :repeated(name) => "repeated {name}"
+    :unknown(name) => "unknown {name}"
+    :malformed => "malformed"
+  }
+}
+
+// Returns none for what isn't a request. That includes every reply, so two servers can't be set to
+// answering each other.
+pub fn open(datagram: [u8]) -> Envelope? {
+  words = datagram.utf8_lossy().words().map(word => copy word)
+  [verb, id, ..] = words[..] else return none
+  if not is_name(id) { return none }
+
+  // A phone's keyboard may change the case of a word.
+  Envelope {
+    verb: try Verb.from_name(verb.lower_ascii()),
+    id,
+    fields: words[2..].map(word => word.lower_ascii()),
+  }
+}
+
+// Only such words are repeated in a reply.
+fn is_name(word: Str) -> Bool {
+  1 <= word.size <= max_name_size and word.bytes.all(b => b.is_letter() or b.is_digit())
+}
+
+pub fn Envelope.read(self) -> Request {
+  var fields = Fields.new(@fields)
+  roof = fields.roof()
+
+  // A mistyped name mustn't leave its setting at the default.
+  if fields.unread.keys().first() is some(name) { fail Refusal.unknown(name) }
+  Request { roof }
+}
+
+type Fields { unread: Map<Text, Text> }
+
+fn Fields.new(words: [Text]) -> Fields {
+  var unread = Map<Text, Text>()
+  for word in words {
+    (name, rest) = word.cut('=')
+    value = rest else fail Refusal.malformed
+    if not is_name(name) { fail Refusal.malformed }
+    if unread.has(name) { fail Refusal.repeated(name) }
+    unread[name] = value
+  }
+
+  Fields { unread }
+}
+
+fn Fields.optional<T: Owned>(edit self, name: Str, parse: fn(Str) -> T?) -> T? {
+  value = try @unread.swap_remove(name)
+  some(parse(value) else fail Refusal.invalid(name))
+}
+
+fn Fields.required<T: Owned>(edit self, name: Str, parse: fn(Str) -> T?) -> T {
+  @optional(name, parse) else fail Refusal.missing(name)
+}
+
+fn Fields.roof(edit self) -> Roof {
+  Roof {
+    shape: @required("shape", value => Shape.from_name(value)),
+    length: @required("length", value => Wall.of(try value.to_int())),
+    width: @required("width", value => Wall.of(try value.to_int())),
+    pitch: @required("pitch", value => Pitch.of(try decimal.read(value, 1))),
+    overhang: @required("overhang", value => Overhang.of(try value.to_int())),
+  }
+}

@@ -1,0 +1,50 @@
+// Unfolds a roof into flat faces. Every length is in millimeters.
+
+pub type Shape = mono | gable | hip
+pub type Wall = Int where 500 <= it <= 100_000
+pub type Overhang = Int where 0 <= it <= 3_000
+pub type Pitch = Int where 0 <= it <= 750  // in tenths of a degree
+
+// The front and back walls are `length` long, except that a hip roof's front is its longer side.
+// The overhang is measured level.
+pub data Roof { shape: Shape, length: Wall, width: Wall, pitch: Pitch, overhang: Overhang }
+
+pub type Side = front | back | left | right
+
+// The longest slope that a Roof can have is about 410 m.
+pub type Extent = Int where 1 <= it <= 500_000
+
+// A face as it's seen from outside, with its eave at the bottom. Each end of its top edge is
+// `inset` in from the eave's corner, so it's a rectangle, a trapezoid or a triangle.
+pub data Face { side: Side, width: Extent, height: Extent, inset: Int }
+  where 0 <= inset <= width / 2
+
+// Every rounding here makes a face larger, so what covers it also covers the real one.
+pub fn Roof.faces(self) -> List<Face> {
+  along = @length + 2 * @overhang
+  across = @width + 2 * @overhang
+  match @shape {
+    :mono => [Face { side: :front, width: along, height: @slope_over(F64(across)), inset: 0 }]
+    :gable => {
+      height = @slope_over(F64(across) / 2.0)
+      front = Face { side: :front, width: along, height, inset: 0 }
+      [front, Face { ..front, side: :back }]
+    }
+    :hip => {
+      span = min(along, across)
+      height = @slope_over(F64(span) / 2.0)
+      front = Face { side: :front, width: max(along, across), height, inset: span / 2 }
+      left = Face { ..front, side: :left, width: span }
+      [front, Face { ..front, side: :back }, left, Face { ..left, side: :right }]
+    }
+  }
+}
+
+// The distance up the slope that spans `run` on the level.
+fn Roof.slope_over(self, run: F64) -> Extent {
+  slope = run / (F64(@pitch) / 10.0).to_radians().cos()
+  slope.ceil().to_int(1, 500_000) else panic("the ranges of a Roof keep its slope in range")
+}
+
+// In square millimeters.
+pub fn Face.area(self) -> Int { (@width - @inset) * @height }
