@@ -1,0 +1,34 @@
+// What the dealer sells, and how it has to be lapped and carried. Lengths are in millimeters.
+
+pub type SheetWidth = Int where 300 <= it <= 2_000
+pub type RibSpacing = Int where 1 <= it <= 2_000
+pub type Lap = Int where 1 <= it <= 500
+pub type Length = Int where 1_000 <= it <= 30_000
+
+// Typical figures, which a request can replace with its own mill's.
+pub table Profile | width: SheetWidth | rib: RibSpacing | side_lap: Lap {
+  corrugated      | 870               | 76              | 100
+  box             | 1070              | 250             | 60
+}
+
+pub data Stock {
+  profile: Profile,
+  width: SheetWidth,  // from edge to edge, including the side lap
+  rib: RibSpacing,
+  side_lap: Lap,
+  end_lap: Lap = 150,
+  truck: Length = 6_000,
+} where rib + side_lap <= width
+
+pub fn Stock.typical(profile: Profile) -> Stock {
+  Stock { profile, width: profile.width, rib: profile.rib, side_lap: profile.side_lap }
+}
+
+// The distance from one sheet's edge to the next one's. It's a whole number of ribs, or the two
+// wouldn't nest where they overlap.
+pub fn Stock.cover(self) -> Int {
+  claim 1 <= result <= @width - @side_lap
+  claim result % @rib == 0
+
+  (@width - @side_lap) / @rib * @rib
+}
