@@ -1,5 +1,6 @@
 // Lays overlapping pieces across a face, in columns from its left corner, and in courses from its
 // eave.
+import ./cover { Point, are_within_a_lap, covers, is_on, is_under, share_a_piece }
 import ./roof { Face, Side }
 import ./stock { Stock }
 
@@ -13,8 +14,25 @@ pub data Piece { side: Side, x: Int, y: Int, length: Int, left: Int, right: Int 
 pub fn Piece.is_square(self) -> Bool { @left == @right }
 
 pub fn lay(face: Face, stock: Stock) -> List<Piece> {
+  claim covers(result, face, stock)
+  claim every piece in result { 1 <= piece.length <= stock.truck }
+
+  // Every column's ribs nest in its neighbors'.
+  claim every piece in result { piece.x % stock.rib == 0 }
+
   var pieces = List<Piece>(), x = 0
   loop {
+    invariant 0 <= x < face.width and x % stock.rib == 0
+    invariant every piece in pieces {
+      1 <= piece.length <= stock.truck and piece.x % stock.rib == 0
+    }
+
+    invariant every a: Point, b: Point {
+      if are_within_a_lap(face, stock, a, b) and min(a.x, b.x) < x {
+        share_a_piece(pieces, face, stock, a, b)
+      }
+    }
+
     pieces.append(lay_column(face, stock, x))
     if x + stock.width >= face.width { return pieces }
     x += stock.cover()
@@ -22,10 +40,32 @@ pub fn lay(face: Face, stock: Stock) -> List<Piece> {
 }
 
 fn lay_column(face: Face, stock: Stock, x: Int) -> List<Piece> {
+  require 0 <= x < face.width
+
+  claim every piece in result { 1 <= piece.length <= stock.truck and piece.x == x }
+  claim every a: Point, b: Point {
+    if are_within_a_lap(face, stock, a, b)
+        and x <= min(a.x, b.x)
+        and max(a.x, b.x) <= x + stock.width {
+      share_a_piece(result, face, stock, a, b)
+    }
+  }
+
   top = column_top(face, stock, x)
   step = course_step(face, stock)
   var pieces = List<Piece>(), y = 0
   while top - y > stock.truck {
+    invariant 0 <= y < top
+    invariant every piece in pieces { 1 <= piece.length <= stock.truck and piece.x == x }
+    invariant every a: Point, b: Point {
+      if are_within_a_lap(face, stock, a, b)
+          and x <= min(a.x, b.x)
+          and max(a.x, b.x) <= x + stock.width
+          and min(a.y, b.y) < y {
+        share_a_piece(pieces, face, stock, a, b)
+      }
+    }
+
     pieces.push(cut_to_fit(face, stock, x, y, step + stock.end_lap))
     y += step
   }
@@ -37,6 +77,8 @@ fn lay_column(face: Face, stock: Stock, x: Int) -> List<Piece> {
 // The distance from one course's lower end to the next one's. A face has as few courses as the
 // truck allows. They're equal, and every column shares them, so that one purlin carries each lap.
 fn course_step(face: Face, stock: Stock) -> Int {
+  claim 1 <= result <= stock.truck - stock.end_lap
+
   if face.height <= stock.truck { return stock.truck - stock.end_lap }
   climb = face.height - stock.end_lap
   climb.ceil_div(climb.ceil_div(stock.truck - stock.end_lap))
@@ -44,6 +86,13 @@ fn course_step(face: Face, stock: Stock) -> Int {
 
 // The height of the face's highest point under the column that starts at x.
 fn column_top(face: Face, stock: Stock, x: Int) -> Int {
+  require 0 <= x < face.width
+
+  claim 1 <= result <= face.height
+  claim every point: Point {
+    if is_on(face, point) and x <= point.x <= x + stock.width { point.y <= result }
+  }
+
   if face.inset == 0 { return face.height }
   min(face.height, min(hip_height(face, x + stock.width), hip_height(face, face.width - x)))
 }
@@ -52,12 +101,23 @@ fn column_top(face: Face, stock: Stock, x: Int) -> Int {
 fn hip_height(face: Face, distance: Int) -> Int {
   require face.inset > 0
 
+  claim result * face.inset >= distance * face.height
+
   (distance * face.height).ceil_div(face.inset)
 }
 
 // A piece at a face's peak is crossed by both hips. It's cut here for the one that takes off more,
 // and its other corner is trimmed on the roof.
 fn cut_to_fit(face: Face, stock: Stock, x: Int, y: Int, length: Int) -> Piece {
+  claim result.side == face.side and result.x == x and result.y == y and result.length == length
+
+  // The cut takes off nothing that's over the face.
+  claim every point: Point {
+    if is_on(face, point) and x <= point.x <= x + stock.width and y <= point.y <= y + length {
+      is_under(result, stock, point)
+    }
+  }
+
   square = Piece { side: face.side, x, y, length, left: length, right: length }
   if face.inset == 0 { return square }
 
@@ -70,5 +130,54 @@ fn cut_to_fit(face: Face, stock: Stock, x: Int, y: Int, length: Int) -> Piece {
 
   left = hip_height(face, to_left_edge) - y
   right = hip_height(face, to_right_edge) - y
+  prove every point: Point {
+    if is_on(face, point) and x <= point.x <= x + stock.width {
+      (point.y - y) * stock.width <= left * (stock.width - (point.x - x)) + right * (point.x - x)
+    }
+  } by {
+    spec distance = if x <= from_right { point.x } else { face.width - point.x }
+    prove distance * stock.width
+      == to_left_edge * (stock.width - (point.x - x)) + to_right_edge * (point.x - x)
+    under_cut(
+      face,
+      stock.width,
+      point.x - x,
+      point.y,
+      distance,
+      to_left_edge,
+      to_right_edge,
+      left + y,
+      right + y,
+    )
+  }
+
   if min(left, right) < length { Piece { ..square, left, right } } else { square }
+}
+
+// A cut that's on or above a hip at both edges of a sheet is on or above it all the way across.
+proof fn under_cut(
+  face: Face,
+  width: Int,
+  across: Int,
+  up: Int,
+  distance: Int,
+  to_left_edge: Int,
+  to_right_edge: Int,
+  left: Int,
+  right: Int,
+) {
+  require face.inset > 0, 0 <= across <= width
+  require distance * width == to_left_edge * (width - across) + to_right_edge * across
+  require up * face.inset <= distance * face.height
+  require to_left_edge * face.height <= left * face.inset
+  require to_right_edge * face.height <= right * face.inset
+
+  claim up * width <= left * (width - across) + right * across
+
+  mul_monotonic(up * face.inset, distance * face.height, width)
+  mul_monotonic(to_left_edge * face.height, left * face.inset, width - across)
+  mul_monotonic(to_right_edge * face.height, right * face.inset, across)
+  prove distance * width * face.height
+    == (to_left_edge * (width - across) + to_right_edge * across) * face.height
+  prove up * width * face.inset <= (left * (width - across) + right * across) * face.inset
 }
