@@ -1,5 +1,12 @@
 // Each sheet is a meter wide, and covers 900 mm.
-const meter_wide = Stock { profile: :corrugated, width: 1000, rib: 100, side_lap: 50, truck: 3000 }
+const meter_wide = Stock {
+  profile: :corrugated,
+  width: 1000,
+  rib: 100,
+  side_lap: 50,
+  can_turn: true,
+  truck: 3000,
+}
 
 fn rectangle(width: Int, height: Int) -> Face { Face { side: :front, width, height, inset: 0 } }
 

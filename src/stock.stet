@@ -5,10 +5,11 @@ pub type RibSpacing = Int where 1 <= it <= 2_000
 pub type Lap = Int where 1 <= it <= 500
 pub type Length = Int where 1_000 <= it <= 30_000
 
-// Typical figures, which a request can replace with its own mill's.
-pub table Profile | width: SheetWidth | rib: RibSpacing | side_lap: Lap {
-  corrugated      | 870               | 76              | 100
-  box             | 1070              | 250             | 60
+// Typical figures, which a request can replace with its own mill's. A box profile has one edge
+// that's shaped to go under and one to go over, so it can't be turned.
+pub table Profile | width: SheetWidth | rib: RibSpacing | side_lap: Lap | can_turn: Bool {
+  corrugated      | 870               | 76              | 100           | true
+  box             | 1070              | 250             | 60            | false
 }
 
 pub data Stock {
@@ -16,12 +17,19 @@ pub data Stock {
   width: SheetWidth,  // from edge to edge, including the side lap
   rib: RibSpacing,
   side_lap: Lap,
+  can_turn: Bool,  // whether the ribs are the same when a sheet is turned end for end
   end_lap: Lap = 150,
   truck: Length = 6_000,
 } where rib + side_lap <= width
 
 pub fn Stock.typical(profile: Profile) -> Stock {
-  Stock { profile, width: profile.width, rib: profile.rib, side_lap: profile.side_lap }
+  Stock {
+    profile,
+    width: profile.width,
+    rib: profile.rib,
+    side_lap: profile.side_lap,
+    can_turn: profile.can_turn,
+  }
 }
 
 // The distance from one sheet's edge to the next one's. It's a whole number of ribs, or the two

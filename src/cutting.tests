@@ -1,0 +1,38 @@
+const corrugated = Stock.typical(:corrugated)
+
+fn piece(left: Int, right: Int) -> Piece {
+  Piece { side: :front, x: 0, y: 0, length: max(left, right), left, right }
+}
+
+fn lengths(pieces: [Piece], stock: Stock = corrugated) -> List<Int> {
+  nest(pieces, stock).map(sheet => sheet.length).sorted()
+}
+
+test "two pieces that lean the same way share one cut" {
+  expect nest([piece(0, 1000), piece(2000, 3000)], corrugated)
+    == [Sheet { length: 3000, piece: piece(2000, 3000), offcut: piece(0, 1000) }]
+  expect lengths([piece(2000, 1000), piece(3000, 2000)]) == [4000]
+}
+
+test "an offcut that would only fit painted side down isn't used" {
+  expect lengths([piece(1000, 0), piece(2000, 3000)]) == [1000, 3000]
+}
+
+test "an offcut isn't turned if its ribs would face the wrong way" {
+  expect lengths([piece(0, 1000), piece(2000, 3000)], Stock.typical(:box)) == [1000, 3000]
+}
+
+test "square pieces keep their own sheets" {
+  expect lengths([piece(1000, 1000), piece(1000, 1000), piece(0, 500)]) == [500, 1000, 1000]
+}
+
+test "two pieces share a sheet only if the truck can carry it" {
+  expect lengths([piece(2000, 3000), piece(3000, 4000)]) == [6000]
+  expect lengths([piece(2000, 3000), piece(3001, 4001)]) == [3000, 4001]
+}
+
+test "long pieces go with short ones, so that all of them find a partner" {
+  expect lengths(List.filled_by(6, i => piece(1000 * i, 1000 * i + 1000))) == [6000, 6000, 6000]
+}
+
+expect lengths([]).is_empty()
