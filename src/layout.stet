@@ -39,6 +39,11 @@ pub fn lay(face: Face, stock: Stock) -> List<Piece> {
   }
 }
 
+// A face's columns times its courses, which is the most pieces that it can take.
+pub fn places(face: Face, stock: Stock) -> Int {
+  count_to_span(face.width, stock.width, stock.cover()) * course_count(face, stock)
+}
+
 fn lay_column(face: Face, stock: Stock, x: Int) -> List<Piece> {
   require 0 <= x < face.width
 
@@ -80,8 +85,21 @@ fn course_step(face: Face, stock: Stock) -> Int {
   claim 1 <= result <= stock.truck - stock.end_lap
 
   if face.height <= stock.truck { return stock.truck - stock.end_lap }
-  climb = face.height - stock.end_lap
-  climb.ceil_div(climb.ceil_div(stock.truck - stock.end_lap))
+  (face.height - stock.end_lap).ceil_div(course_count(face, stock))
+}
+
+fn course_count(face: Face, stock: Stock) -> Int {
+  count_to_span(face.height, stock.truck, stock.truck - stock.end_lap)
+}
+
+// The fewest things of one size that reach across `span`, if each starts `step` after the last.
+pub fn count_to_span(span: Int, size: Int, step: Int) -> Int {
+  require step > 0
+
+  claim result >= 1 and (result - 1) * step + size >= span
+  claim result == 1 or (result - 2) * step + size < span
+
+  if span <= size { 1 } else { 1 + (span - size).ceil_div(step) }
 }
 
 // The height of the face's highest point under the column that starts at x.

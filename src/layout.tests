@@ -43,3 +43,8 @@ test "a piece that no hip crosses is square" {
   expect lay(trapezoid, meter_wide).map(piece => piece.is_square())
     == [false, false, true, false, false]
 }
+
+test "a rectangle takes a piece for each of its places" {
+  face = rectangle(each(500, 1000, 1001, 2800, 2801), each(100, 3000, 3001, 5850, 5851, 20_000))
+  expect lay(face, meter_wide).size == places(face, meter_wide)
+}

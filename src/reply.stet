@@ -1,12 +1,38 @@
 // Works out the reply to a datagram, from that datagram alone.
 import decimal
-import ./request
+import ./order { Lot }
+import ./plan { Plan }
+import ./request { Envelope }
 
 // Returns none if the datagram should get no reply.
 pub fn answer(datagram: [u8]) -> Text? {
   envelope = try request.open(datagram)
-  asked = envelope.read() catch refusal { return "ERR {envelope.id} {refusal.words()}\n" }
-  "OK {envelope.id}\nm2 roof={square_meters(asked.roof.faces().sum(face => face.area()))}\n"
+  respond(envelope) catch e {
+    reason = match e {
+      request.Refusal(refusal) => refusal.words()
+      plan.TooManySheets(_) => "too-many-sheets"
+    }
+
+    "ERR {envelope.id} {reason}\n"
+  }
+}
+
+fn respond(envelope: Envelope) -> Text {
+  asked = envelope.read()
+  roof_plan = Plan.new(asked.roof, asked.stock)
+  list_text(envelope.id, roof_plan, order.tally(roof_plan.sheets))
+}
+
+fn list_text(id: Str, roof_plan: Plan, lots: [Lot]) -> Text {
+  stock = roof_plan.stock
+  bought = order.total_length(lots) * stock.width
+  """
+    OK {id}
+    profile {stock.profile.name} sheet={stock.width} cover={stock.cover()}
+    sheets {lots.map(lot => "{lot.count}x{lot.length}").join(" ")}
+    m2 roof={square_meters(roof_plan.roof_area())} bought={square_meters(bought)}
+
+    """
 }
 
 // To the nearest tenth.

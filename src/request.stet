@@ -1,6 +1,7 @@
 // Reads a request, such as `LIST k7 shape=hip length=8000 width=6000 pitch=30 overhang=600`.
 import decimal
 import ./roof { Overhang, Pitch, Roof, Shape, Wall }
+import ./stock { Lap, Length, Profile, RibSpacing, SheetWidth, Stock }
 
 const max_name_size = 16
 
@@ -9,10 +10,16 @@ pub type Verb = list
 // The part of a request that has to be right for it to get any reply.
 pub data Envelope { verb: Verb, id: Text, fields: List<Text> }
 
-pub data Request { roof: Roof }
+pub data Request { roof: Roof, stock: Stock }
 
-// Each case holds the name of the field that's at fault.
-pub type Refusal = missing(Text) | invalid(Text) | repeated(Text) | unknown(Text) | malformed
+// A Text is the name of the field that's at fault.
+pub type Refusal =
+  | missing(Text)
+  | invalid(Text)
+  | repeated(Text)
+  | unknown(Text)
+  | malformed
+  | no_cover
 
 pub fn Refusal.words(self) -> Text {
   match self {
@@ -21,6 +28,7 @@ pub fn Refusal.words(self) -> Text {
     :repeated(name) => "repeated {name}"
     :unknown(name) => "unknown {name}"
     :malformed => "malformed"
+    :no_cover => "no-cover"
   }
 }
 
@@ -47,10 +55,11 @@ fn is_name(word: Str) -> Bool {
 pub fn Envelope.read(self) -> Request {
   var fields = Fields.new(@fields)
   roof = fields.roof()
+  stock = fields.stock()
 
   // A mistyped name mustn't leave its setting at the default.
   if fields.unread.keys().first() is some(name) { fail Refusal.unknown(name) }
-  Request { roof }
+  Request { roof, stock }
 }
 
 type Fields { unread: Map<Text, Text> }
@@ -85,4 +94,29 @@ fn Fields.roof(edit self) -> Roof {
     pitch: @required("pitch", value => Pitch.of(try decimal.read(value, 1))),
     overhang: @required("overhang", value => Overhang.of(try value.to_int())),
   }
+}
+
+fn Fields.stock(edit self) -> Stock {
+  profile = @optional("profile", value => Profile.from_name(value)) else Profile.corrugated
+  typical = Stock.typical(profile)
+  width = @optional("sheet", value => SheetWidth.of(try value.to_int())) else typical.width
+  rib = @optional("rib", value => RibSpacing.of(try value.to_int())) else typical.rib
+  side_lap = @optional("sidelap", value => Lap.of(try value.to_int())) else typical.side_lap
+  if rib + side_lap > width { fail Refusal.no_cover }
+
+  Stock {
+    profile,
+    width,
+    rib,
+    side_lap,
+    can_turn: @optional("turn", yes_or_no) else typical.can_turn,
+    end_lap: @optional("endlap", value => Lap.of(try value.to_int())) else typical.end_lap,
+    truck: @optional("truck", value => Length.of(try value.to_int())) else typical.truck,
+  }
+}
+
+table yes_or_no(word: Str) -> Bool? {
+  "yes" => true
+  "no"  => false
+  else  => none
 }

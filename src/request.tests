@@ -34,3 +34,31 @@ test "a word that isn't a known field is refused" {
   expect read_fields("{house} truk=4000") fails :unknown("truk")
   expect read_fields("{house} {each("4000", "=4000", "é=1")}") fails :malformed
 }
+
+test "a profile gives the defaults, and a field replaces each" {
+  expect read_fields(house).stock == Stock.typical(:corrugated)
+  expect read_fields("{house} profile=box").stock == Stock.typical(:box)
+  expect not read_fields("{house} turn=no").stock.can_turn
+
+  own = "profile=box sheet=900 rib=200 sidelap=80 turn=yes endlap=250 truck=4000"
+  expect read_fields("{house} {own}").stock == Stock {
+    profile: :box,
+    width: 900,
+    rib: 200,
+    side_lap: 80,
+    can_turn: true,
+    end_lap: 250,
+    truck: 4000,
+  }
+}
+
+test "a bad setting is refused, and doesn't fall back to its default" {
+  name = each("profile", "sheet", "rib", "sidelap", "turn", "endlap", "truck")
+  expect read_fields("{house} {name}={each("", "0", "30001")}") fails :invalid(invalid)
+    and invalid == name
+}
+
+test "a sheet has to cover at least one rib beyond its lap" {
+  expect read_fields("{house} sheet=500 rib=400 sidelap=100").stock.cover() == 400
+  expect read_fields("{house} sheet=500 rib=400 sidelap=101") fails :no_cover
+}

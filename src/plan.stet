@@ -1,0 +1,37 @@
+// Puts the steps together for a whole roof.
+import ./cover { covers }
+import ./cutting { Sheet, is_usable, times_cut }
+import ./layout { Piece }
+import ./roof { Face, Roof }
+import ./stock { Stock }
+
+// This bounds the work for one request. A store of 100 m by 100 m takes about 3,000.
+const max_places = 10_000
+
+pub data TooManySheets {}
+
+pub type Plan {
+  pub readonly stock: Stock,
+  pub readonly faces: List<Face>,
+  pub readonly pieces: List<Piece>,
+  pub readonly sheets: List<Sheet>,
+}
+  claim every face in @faces { covers(@pieces, face, @stock) }
+  claim every piece: Piece { times_cut(@sheets, piece) == @pieces.count_of(piece) }
+  claim every sheet in @sheets { is_usable(sheet, @stock) }
+
+pub fn Plan.new(roof: Roof, stock: Stock) -> Plan {
+  claim fails == (roof.faces().sum(face => layout.places(face, stock)) > max_places)
+  claim if succeeds { result.faces == roof.faces() and result.stock == stock }
+
+  faces = roof.faces()
+  if faces.sum(face => layout.places(face, stock)) > max_places { fail TooManySheets {} }
+
+  var pieces = List<Piece>()
+  for face in faces { pieces.append(layout.lay(face, stock)) }
+
+  Plan { stock, faces, sheets: cutting.nest(pieces, stock), pieces }
+}
+
+// In square millimeters.
+pub fn Plan.roof_area(self) -> Int { @faces.sum(face => face.area()) }
