@@ -2,6 +2,7 @@
 import ./cover { covers }
 import ./cutting { Sheet, is_usable, times_cut }
 import ./layout { Piece }
+import ./order { Lot }
 import ./roof { Face, Roof }
 import ./stock { Stock }
 
@@ -15,10 +16,12 @@ pub type Plan {
   pub readonly faces: List<Face>,
   pub readonly pieces: List<Piece>,
   pub readonly sheets: List<Sheet>,
+  pub readonly caps: Lot,
 }
   claim every face in @faces { covers(@pieces, face, @stock) }
   claim every piece: Piece { times_cut(@sheets, piece) == @pieces.count_of(piece) }
   claim every sheet in @sheets { is_usable(sheet, @stock) }
+  claim @caps.length <= @stock.truck
 
 pub fn Plan.new(roof: Roof, stock: Stock) -> Plan {
   claim fails == (roof.faces().sum(face => layout.places(face, stock)) > max_places)
@@ -30,7 +33,14 @@ pub fn Plan.new(roof: Roof, stock: Stock) -> Plan {
   var pieces = List<Piece>()
   for face in faces { pieces.append(layout.lay(face, stock)) }
 
-  Plan { stock, faces, sheets: cutting.nest(pieces, stock), pieces }
+  Plan { stock, faces, sheets: cutting.nest(pieces, stock), pieces, caps: ridge_caps(roof, stock) }
+}
+
+// Each ridge and each hip gets whole pieces of its own, which overlap by the end lap.
+fn ridge_caps(roof: Roof, stock: Stock) -> Lot {
+  length = min(stock.cap, stock.truck)
+  count = roof.ridges().sum(ridge => layout.count_to_span(ridge, length, length - stock.end_lap))
+  Lot { count, length }
 }
 
 // In square millimeters.

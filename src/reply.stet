@@ -29,11 +29,14 @@ fn list_text(id: Str, roof_plan: Plan, lots: [Lot]) -> Text {
   """
     OK {id}
     profile {stock.profile.name} sheet={stock.width} cover={stock.cover()}
-    sheets {lots.map(lot => "{lot.count}x{lot.length}").join(" ")}
+    sheets {lots.map(lot_text).join(" ")}
+    ridge {if roof_plan.caps.count == 0 { "none" } else { lot_text(roof_plan.caps) }}
     m2 roof={square_meters(roof_plan.roof_area())} bought={square_meters(bought)}
 
     """
 }
+
+fn lot_text(lot: Lot) -> Text { "{lot.count}x{lot.length}" }
 
 // To the nearest tenth.
 fn square_meters(square_millimeters: Int) -> Text {

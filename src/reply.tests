@@ -13,6 +13,7 @@ test "a gable roof's list" {
     OK a
     profile corrugated sheet=870 cover=760
     sheets 24x4157
+    ridge 5x2000
     m2 roof=76.5 bought=86.8
 
     """
@@ -20,6 +21,14 @@ test "a gable roof's list" {
 
 test "a short truck splits each slope, with an end lap" {
   expect line_of("LIST a shape=gable {house} truck=3000", "sheets") == "sheets 24x2154 24x2153"
+}
+
+// Each hip is 5,500 mm and takes three pieces. The ridge between them is 2,000 mm.
+test "ridge pieces cover the ridge and the hips, and fit on the truck" {
+  expect line_of("LIST a shape=mono {house}", "ridge") == "ridge none"
+  expect line_of("LIST a shape=hip {house}", "ridge") == "ridge 13x2000"
+  expect line_of("LIST a shape=hip {house} endlap=300", "ridge") == "ridge 17x2000"
+  expect line_of("LIST a shape=gable {house} cap=5000 truck=3000", "ridge") == "ridge 4x3000"
 }
 
 test "the largest building is planned, unless its sheets are tiny too" {

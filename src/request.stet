@@ -112,6 +112,7 @@ fn Fields.stock(edit self) -> Stock {
     can_turn: @optional("turn", yes_or_no) else typical.can_turn,
     end_lap: @optional("endlap", value => Lap.of(try value.to_int())) else typical.end_lap,
     truck: @optional("truck", value => Length.of(try value.to_int())) else typical.truck,
+    cap: @optional("cap", value => Length.of(try value.to_int())) else typical.cap,
   }
 }
 

@@ -40,7 +40,7 @@ test "a profile gives the defaults, and a field replaces each" {
   expect read_fields("{house} profile=box").stock == Stock.typical(:box)
   expect not read_fields("{house} turn=no").stock.can_turn
 
-  own = "profile=box sheet=900 rib=200 sidelap=80 turn=yes endlap=250 truck=4000"
+  own = "profile=box sheet=900 rib=200 sidelap=80 turn=yes endlap=250 truck=4000 cap=1800"
   expect read_fields("{house} {own}").stock == Stock {
     profile: :box,
     width: 900,
@@ -49,11 +49,12 @@ test "a profile gives the defaults, and a field replaces each" {
     can_turn: true,
     end_lap: 250,
     truck: 4000,
+    cap: 1800,
   }
 }
 
 test "a bad setting is refused, and doesn't fall back to its default" {
-  name = each("profile", "sheet", "rib", "sidelap", "turn", "endlap", "truck")
+  name = each("profile", "sheet", "rib", "sidelap", "turn", "endlap", "truck", "cap")
   expect read_fields("{house} {name}={each("", "0", "30001")}") fails :invalid(invalid)
     and invalid == name
 }

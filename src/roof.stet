@@ -21,8 +21,7 @@ pub data Face { side: Side, width: Extent, height: Extent, inset: Int }
 
 // Every rounding here makes a face larger, so what covers it also covers the real one.
 pub fn Roof.faces(self) -> List<Face> {
-  along = @length + 2 * @overhang
-  across = @width + 2 * @overhang
+  (along, across) = @eaves()
   match @shape {
     :mono => [Face { side: :front, width: along, height: @slope_over(F64(across)), inset: 0 }]
     :gable => {
@@ -40,10 +39,32 @@ pub fn Roof.faces(self) -> List<Face> {
   }
 }
 
+// The length of each line where two faces meet, rounded up.
+pub fn Roof.ridges(self) -> List<Int> {
+  (along, across) = @eaves()
+  match @shape {
+    :mono => []
+    :gable => [along]
+    :hip => {
+      run = F64(min(along, across)) / 2.0
+      hip = whole_millimeters(run.hypot(F64(@slope_over(run))))
+      var ridges = List<Int>.filled(4, hip)
+      if along != across { ridges.push((along - across).abs()) }
+      ridges
+    }
+  }
+}
+
+// The size of the roof as it's seen from above.
+fn Roof.eaves(self) -> (Int, Int) { (@length + 2 * @overhang, @width + 2 * @overhang) }
+
 // The distance up the slope that spans `run` on the level.
 fn Roof.slope_over(self, run: F64) -> Extent {
-  slope = run / (F64(@pitch) / 10.0).to_radians().cos()
-  slope.ceil().to_int(1, 500_000) else panic("the ranges of a Roof keep its slope in range")
+  whole_millimeters(run / (F64(@pitch) / 10.0).to_radians().cos())
+}
+
+fn whole_millimeters(distance: F64) -> Extent {
+  distance.ceil().to_int(1, 500_000) else panic("a Roof's ranges keep its distances in range")
 }
 
 // In square millimeters.

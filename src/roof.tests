@@ -29,3 +29,10 @@ test "the faces' shadows add up to the plan of the eaves, and a little more" (ro
   shadow = F64(roof.faces().sum(face => face.area())) * (F64(roof.pitch) / 10.0).to_radians().cos()
   expect F64(along * across) - 0.001 <= shadow <= F64((along + 2) * (across + 2))
 }
+
+test "a roof has a ridge wherever two faces meet" {
+  expect Roof { ..house, shape: :mono }.ridges().is_empty()
+  expect house.ridges() == [9200]
+  expect Roof { ..house, shape: :hip }.ridges() == [5500, 5500, 5500, 5500, 2000]
+  expect Roof { ..house, shape: :hip, length: 6000 }.ridges() == [5500, 5500, 5500, 5500]
+}

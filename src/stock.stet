@@ -20,6 +20,7 @@ pub data Stock {
   can_turn: Bool,  // whether the ribs are the same when a sheet is turned end for end
   end_lap: Lap = 150,
   truck: Length = 6_000,
+  cap: Length = 2_000,  // of a ridge piece
 } where rib + side_lap <= width
 
 pub fn Stock.typical(profile: Profile) -> Stock {
