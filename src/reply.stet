@@ -3,6 +3,7 @@ import decimal
 import ./order { Lot }
 import ./plan { Plan }
 import ./request { Envelope }
+import ./waste
 
 // Returns none if the datagram should get no reply.
 pub fn answer(datagram: [u8]) -> Text? {
@@ -26,12 +27,13 @@ fn respond(envelope: Envelope) -> Text {
 fn list_text(id: Str, roof_plan: Plan, lots: [Lot]) -> Text {
   stock = roof_plan.stock
   bought = order.total_length(lots) * stock.width
+  wasted = waste.area(roof_plan, lots)
   """
     OK {id}
     profile {stock.profile.name} sheet={stock.width} cover={stock.cover()}
     sheets {lots.map(lot_text).join(" ")}
     ridge {if roof_plan.caps.count == 0 { "none" } else { lot_text(roof_plan.caps) }}
-    m2 roof={square_meters(roof_plan.roof_area())} bought={square_meters(bought)}
+    m2 roof={square_meters(roof_plan.roof_area())} bought={square_meters(bought)} waste={square_meters(wasted)}
 
     """
 }

@@ -14,7 +14,7 @@ test "a gable roof's list" {
     profile corrugated sheet=870 cover=760
     sheets 24x4157
     ridge 5x2000
-    m2 roof=76.5 bought=86.8
+    m2 roof=76.5 bought=86.8 waste=0.2
 
     """
 }

@@ -1,0 +1,39 @@
+// Measures the steel that's bought and then cut away. Steel in a lap is used, and isn't waste.
+import ./layout { Piece }
+import ./order { Lot }
+import ./plan { Plan }
+import ./roof { Face }
+
+// In square millimeters.
+pub fn area(roof_plan: Plan, lots: [Lot]) -> Int {
+  width = roof_plan.stock.width
+  var used = 0.0
+  for face in roof_plan.faces {
+    for piece in roof_plan.pieces {
+      if piece.side != face.side { continue }
+      used += area_left_of(face, piece, min(piece.x + width, face.width))
+        - area_left_of(face, piece, piece.x)
+    }
+  }
+
+  order.total_length(lots) * width - (used.round().to_int() else panic("an area is finite"))
+}
+
+// The area of the face that's level with a piece, and to the left of x.
+fn area_left_of(face: Face, piece: Piece, x: Int) -> F64 {
+  if face.inset == 0 { return F64(x * piece.length) }
+  if 2 * x <= face.width { return area_under_hip(face, piece, F64(x)) }
+
+  // A face's right half mirrors its left.
+  half = area_under_hip(face, piece, F64(face.width) / 2.0)
+  2.0 * half - area_under_hip(face, piece, F64(face.width - x))
+}
+
+// The same for an x in the left half. It's the triangle between the hip's line and the piece's
+// lower end, less the one above its upper end.
+fn area_under_hip(face: Face, piece: Piece, x: F64) -> F64 {
+  gradient = F64(face.height) / F64(face.inset)
+  above_lower = max(gradient * x - F64(piece.y), 0.0)
+  above_upper = max(gradient * x - F64(piece.y + piece.length), 0.0)
+  (above_lower.powi(2) - above_upper.powi(2)) / (2.0 * gradient)
+}

@@ -1,0 +1,33 @@
+import ./roof { Roof }
+import ./stock { Stock }
+
+// Each sheet is a meter wide, and covers 900 mm.
+const meter_wide = Stock {
+  profile: :corrugated,
+  width: 1000,
+  rib: 100,
+  side_lap: 100,
+  can_turn: true,
+}
+
+fn waste_of(roof: Roof, stock: Stock) -> Int {
+  roof_plan = Plan.new(roof, stock)
+  area(roof_plan, order.tally(roof_plan.sheets))
+}
+
+test "a rectangle wastes only what hangs past its far edge" {
+  flat = Roof { shape: :mono, length: 2800, width: 8000, pitch: 0, overhang: 0 }
+  expect waste_of(flat, meter_wide) == 0
+  expect waste_of(Roof { ..flat, length: 2700 }, meter_wide) == 100 * (8000 + 150)
+}
+
+// Each face is a triangle of a quarter of a square meter, and takes a sheet of twice that.
+test "a pyramid wastes the corners of its sheets" {
+  pyramid = Roof { shape: :hip, length: 1000, width: 1000, pitch: 0, overhang: 0 }
+  expect waste_of(pyramid, Stock { ..meter_wide, can_turn: false }) == 1_000_000
+}
+
+test "using offcuts more than halves a hip roof's waste" {
+  house = Roof { shape: :hip, length: 8000, width: 6000, pitch: 300, overhang: 600 }
+  expect 2 * waste_of(house, meter_wide) < waste_of(house, Stock { ..meter_wide, can_turn: false })
+}
