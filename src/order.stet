@@ -40,3 +40,55 @@ pub fn tally(sheets: [Sheet]) -> List<Lot> {
 }
 
 pub fn total_length(lots: [Lot]) -> Int { lots.sum(lot => lot.count * lot.length) }
+
+// `grouped` has as many sheets as `exact`, and for every length it has no fewer that are that long.
+// So each exact sheet can be matched with its own grouped one that's no shorter. No length is new,
+// so none is too long for the truck.
+pub spec fn is_rounded_up(exact: [Lot], grouped: [Lot]) -> Bool {
+  grouped.sum(lot => lot.count) == exact.sum(lot => lot.count)
+    and (every length: Int {
+      count_at_least(grouped, length) >= count_at_least(exact, length)
+    })
+    and every lot in grouped {
+      any original in exact { original.length == lot.length }
+    }
+}
+
+// Rounds lots up to the next longer one until at most `most` are left. Each time, it picks the lot
+// for which that adds the least steel.
+pub fn group(exact: [Lot], most: Int) -> List<Lot> {
+  proved require is_longest_first(exact)
+  require most >= 1
+
+  claim is_rounded_up(exact, result) and is_longest_first(result)
+  claim result.size == min(exact.size, most)
+  claim if exact.size <= most { result == exact }
+
+  var lots = copy exact
+  while lots.size > most {
+    invariant is_rounded_up(exact, lots) and is_longest_first(lots)
+
+    at = cheapest_to_round_up(lots)
+    shorter = lots.remove(at)
+    lots[at - 1].count += shorter.count
+  }
+
+  lots
+}
+
+fn cheapest_to_round_up(lots: [Lot]) -> Int {
+  require lots.size >= 2
+
+  claim 1 <= result < lots.size
+
+  var best = 1
+  for at in 2..lots.size {
+    if added_length(lots, at) < added_length(lots, best) { best = at }
+  }
+
+  best
+}
+
+fn added_length(lots: [Lot], at: Int) -> Int {
+  lots[at].count * (lots[at - 1].length - lots[at].length)
+}

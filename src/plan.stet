@@ -5,6 +5,7 @@ import ./layout { Piece }
 import ./order { Lot }
 import ./roof { Face, Roof }
 import ./stock { Stock }
+import ./waste
 
 // This bounds the work for one request. A store of 100 m by 100 m takes about 3,000.
 const max_places = 10_000
@@ -17,6 +18,7 @@ pub type Plan {
   pub readonly pieces: List<Piece>,
   pub readonly sheets: List<Sheet>,
   pub readonly caps: Lot,
+  pub readonly laid_area: Int,  // in square millimeters
 }
   claim every face in @faces { covers(@pieces, face, @stock) }
   claim every piece: Piece { times_cut(@sheets, piece) == @pieces.count_of(piece) }
@@ -33,7 +35,9 @@ pub fn Plan.new(roof: Roof, stock: Stock) -> Plan {
   var pieces = List<Piece>()
   for face in faces { pieces.append(layout.lay(face, stock)) }
 
-  Plan { stock, faces, sheets: cutting.nest(pieces, stock), pieces, caps: ridge_caps(roof, stock) }
+  sheets = cutting.nest(pieces, stock)
+  laid_area = waste.laid_area(faces, pieces, stock)
+  Plan { stock, faces, pieces, sheets, caps: ridge_caps(roof, stock), laid_area }
 }
 
 // Each ridge and each hip gets whole pieces of its own, which overlap by the end lap.

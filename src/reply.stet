@@ -3,39 +3,83 @@ import decimal
 import ./order { Lot }
 import ./plan { Plan }
 import ./request { Envelope }
-import ./waste
+
+// This crosses a mobile network without being split into fragments.
+const max_reply_size = 1200
+
+// The sender's address may be forged, so a reply mustn't be much larger than its request.
+const max_amplification = 3
+
+const min_lot_size = " 1x1".size
 
 // Returns none if the datagram should get no reply.
 pub fn answer(datagram: [u8]) -> Text? {
+  claim if result is some(text) { text.size <= 1200 and text.size <= 3 * datagram.size }
+
   envelope = try request.open(datagram)
-  respond(envelope) catch e {
-    reason = match e {
+  room = min(max_reply_size, max_amplification * datagram.size)
+  text = respond(envelope, room) catch e {
+    refusal_text(envelope.id, match e {
       request.Refusal(refusal) => refusal.words()
       plan.TooManySheets(_) => "too-many-sheets"
-    }
+    })
+  }
 
-    "ERR {envelope.id} {reason}\n"
+  fitted = if text.size <= room { text } else { refusal_text(envelope.id, "pad") }
+  if fitted.size > room { panic("a verb and an id leave room to ask for padding") }
+  fitted
+}
+
+fn refusal_text(id: Str, reason: Str) -> Text { "ERR {id} {reason}\n" }
+
+fn respond(envelope: Envelope, room: Int) -> Text {
+  asked = envelope.read()
+  roof_plan = Plan.new(asked.roof, asked.stock)
+  list_text(envelope.id, roof_plan, lots_that_fit(envelope.id, roof_plan, room))
+}
+
+// Groups no more than it has to.
+fn lots_that_fit(id: Str, roof_plan: Plan, room: Int) -> List<Lot> {
+  claim is_order_for(roof_plan, result)
+
+  exact = order.tally(roof_plan.sheets)
+  var lots = order.group(exact, max(room / min_lot_size, 1))
+  while lots.size > 1 and list_text(id, roof_plan, lots).size > room {
+    invariant order.is_rounded_up(exact, lots) and order.is_longest_first(lots)
+
+    lots = order.group(lots, lots.size - 1)
+  }
+
+  lots
+}
+
+// Each of the plan's sheets can be matched with its own ordered one that's no shorter, and the
+// truck can carry them all.
+spec fn is_order_for(roof_plan: Plan, lots: [Lot]) -> Bool {
+  (every lot in lots { lot.length <= roof_plan.stock.truck }) and every length: Int {
+    order.count_at_least(lots, length) >= roof_plan.sheets.count(sheet => sheet.length >= length)
   }
 }
 
-fn respond(envelope: Envelope) -> Text {
-  asked = envelope.read()
-  roof_plan = Plan.new(asked.roof, asked.stock)
-  list_text(envelope.id, roof_plan, order.tally(roof_plan.sheets))
-}
-
 fn list_text(id: Str, roof_plan: Plan, lots: [Lot]) -> Text {
+  proved require is_order_for(roof_plan, lots)
+
   stock = roof_plan.stock
-  bought = order.total_length(lots) * stock.width
-  wasted = waste.area(roof_plan, lots)
-  """
+  length = order.total_length(lots)
+  roof = square_meters(roof_plan.roof_area())
+  bought = square_meters(length * stock.width)
+  waste = square_meters(length * stock.width - roof_plan.laid_area)
+  text = """
     OK {id}
     profile {stock.profile.name} sheet={stock.width} cover={stock.cover()}
     sheets {lots.map(lot_text).join(" ")}
     ridge {if roof_plan.caps.count == 0 { "none" } else { lot_text(roof_plan.caps) }}
-    m2 roof={square_meters(roof_plan.roof_area())} bought={square_meters(bought)} waste={square_meters(wasted)}
+    m2 roof={roof} bought={bought} waste={waste}
 
     """
+
+  added = length - roof_plan.sheets.sum(sheet => sheet.length)
+  if added > 0 { "{text}grouped +{added}\n" } else { text }
 }
 
 fn lot_text(lot: Lot) -> Text { "{lot.count}x{lot.length}" }

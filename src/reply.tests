@@ -36,3 +36,38 @@ test "the largest building is planned, unless its sheets are tiny too" {
   expect ask(store).starts_with("OK a\n")
   expect ask("{store} sheet=300 truck=1000") == "ERR a too-many-sheets\n"
 }
+
+test "a short request gets grouped lengths, and a padded one gets them exactly" {
+  text = "LIST a shape=hip length=9000 width=7000 pitch=30 overhang=600 turn=no"
+  expect ask(text.pad_end(400)) == """
+    OK a
+    profile corrugated sheet=870 cover=760
+    sheets 10x4735 4x4516 2x4204 2x3881 4x3638 2x3327 2x3003 4x2761 2x2449 2x2125 4x1883 2x1571 2x1248 4x1005 2x693 2x370
+    ridge 17x2000
+    m2 roof=96.6 bought=129.0 waste=18.5
+
+    """
+
+  // The pairs of 4204, 3327 and 2449 mm go up by 312, 311 and 312 mm.
+  expect ask(text) == """
+    OK a
+    profile corrugated sheet=870 cover=760
+    sheets 10x4735 6x4516 2x3881 6x3638 2x3003 6x2761 2x2125 4x1883 2x1571 2x1248 4x1005 2x693 2x370
+    ridge 17x2000
+    m2 roof=96.6 bought=130.7 waste=20.1
+    grouped +1870
+
+    """
+}
+
+test "a list that's too long for any datagram is grouped until it just fits" {
+  hall =
+    "LIST a shape=hip length=90000 width=70000 pitch=20 overhang=600 turn=no truck=30000 sheet=400"
+  text = ask(hall.pad_end(1500))
+  expect 1190 < text.size <= 1200 and text.contains("\ngrouped +")
+}
+
+test "a request that's too short even for its refusal is told to pad" {
+  expect ask("LIST a") == "ERR a pad\n"
+  expect ask("LIST a ") == "ERR a missing shape\n"
+}

@@ -1,22 +1,20 @@
-// Measures the steel that's bought and then cut away. Steel in a lap is used, and isn't waste.
+// Measures the steel that ends up on the roof, laps included. The rest of what's bought is waste.
 import ./layout { Piece }
-import ./order { Lot }
-import ./plan { Plan }
 import ./roof { Face }
+import ./stock { Stock }
 
 // In square millimeters.
-pub fn area(roof_plan: Plan, lots: [Lot]) -> Int {
-  width = roof_plan.stock.width
-  var used = 0.0
-  for face in roof_plan.faces {
-    for piece in roof_plan.pieces {
+pub fn laid_area(faces: [Face], pieces: [Piece], stock: Stock) -> Int {
+  var area = 0.0
+  for face in faces {
+    for piece in pieces {
       if piece.side != face.side { continue }
-      used += area_left_of(face, piece, min(piece.x + width, face.width))
-        - area_left_of(face, piece, piece.x)
+      right = min(piece.x + stock.width, face.width)
+      area += area_left_of(face, piece, right) - area_left_of(face, piece, piece.x)
     }
   }
 
-  order.total_length(lots) * width - (used.round().to_int() else panic("an area is finite"))
+  area.round().to_int() else panic("an area is finite")
 }
 
 // The area of the face that's level with a piece, and to the left of x.

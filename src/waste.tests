@@ -1,5 +1,6 @@
+import ./order
+import ./plan { Plan }
 import ./roof { Roof }
-import ./stock { Stock }
 
 // Each sheet is a meter wide, and covers 900 mm.
 const meter_wide = Stock {
@@ -12,7 +13,7 @@ const meter_wide = Stock {
 
 fn waste_of(roof: Roof, stock: Stock) -> Int {
   roof_plan = Plan.new(roof, stock)
-  area(roof_plan, order.tally(roof_plan.sheets))
+  order.total_length(order.tally(roof_plan.sheets)) * stock.width - roof_plan.laid_area
 }
 
 test "a rectangle wastes only what hangs past its far edge" {
