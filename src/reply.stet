@@ -1,5 +1,6 @@
 // Works out the reply to a datagram, from that datagram alone.
 import decimal
+import ./cuts
 import ./order { Lot }
 import ./plan { Plan }
 import ./request { Envelope }
@@ -35,7 +36,13 @@ fn refusal_text(id: Str, reason: Str) -> Text { "ERR {id} {reason}\n" }
 fn respond(envelope: Envelope, room: Int) -> Text {
   asked = envelope.read()
   roof_plan = Plan.new(asked.roof, asked.stock)
-  list_text(envelope.id, roof_plan, lots_that_fit(envelope.id, roof_plan, room))
+  match asked.question {
+    :list => list_text(envelope.id, roof_plan, lots_that_fit(envelope.id, roof_plan, room))
+    :cuts(first) => {
+      if not (1 <= first <= roof_plan.sheets.size) { fail request.Refusal.invalid("from") }
+      cuts.page(envelope.id, roof_plan.sheets, first, room)
+    }
+  }
 }
 
 // Groups no more than it has to.

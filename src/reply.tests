@@ -71,3 +71,11 @@ test "a request that's too short even for its refusal is told to pad" {
   expect ask("LIST a") == "ERR a pad\n"
   expect ask("LIST a ") == "ERR a missing shape\n"
 }
+
+test "CUTS starts at any of the roof's sheets, and at no other" {
+  expect line_of("CUTS a shape=gable {house}".pad_end(400), "cuts") == "cuts 1-24 of 24"
+  expect line_of("CUTS a shape=gable {house} from=24", "cuts") == "cuts 24-24 of 24"
+  expect ask("CUTS a shape=gable {house} from={each("0", "25", "-1", "x")}")
+    == "ERR a invalid from\n"
+  expect ask("LIST a shape=gable {house} from=1") == "ERR a unknown from\n"
+}

@@ -5,12 +5,14 @@ import ./stock { Lap, Length, Profile, RibSpacing, SheetWidth, Stock }
 
 const max_name_size = 16
 
-pub type Verb = list
+pub type Verb = list | cuts
 
 // The part of a request that has to be right for it to get any reply.
 pub data Envelope { verb: Verb, id: Text, fields: List<Text> }
 
-pub data Request { roof: Roof, stock: Stock }
+pub type Question = list | cuts(first_sheet: Int)
+
+pub data Request { question: Question, roof: Roof, stock: Stock }
 
 // A Text is the name of the field that's at fault.
 pub type Refusal =
@@ -56,10 +58,14 @@ pub fn Envelope.read(self) -> Request {
   var fields = Fields.new(@fields)
   roof = fields.roof()
   stock = fields.stock()
+  question: Question = match @verb {
+    :list => :list
+    :cuts => :cuts(fields.optional("from", value => value.to_int()) else 1)
+  }
 
   // A mistyped name mustn't leave its setting at the default.
   if fields.unread.keys().first() is some(name) { fail Refusal.unknown(name) }
-  Request { roof, stock }
+  Request { question, roof, stock }
 }
 
 type Fields { unread: Map<Text, Text> }
