@@ -6,11 +6,17 @@
 import cli
 import io
 import net
+import semaphore { Semaphore }
 import serving
 import tasks
 import ./reply
 
 const max_request_size = 1500
+
+// A large roof can take a tenth of a second and a megabyte. So those take turns, and pause for
+// other requests, or a flood of them would hold up every house and fill the memory.
+shared port LargeRoofs = Semaphore
+const max_wait_for_turn = 2s
 
 data Options is cli.Cli {
   listen: net.Address,  // where requests arrive, over UDP
@@ -27,8 +33,20 @@ fn next_datagram(socket: net.Socket) -> tasks.Next<Datagram> {
   }
 }
 
+// A large roof that doesn't get a turn gets no reply, and its client sends it again.
+fn answer_in_turn(bytes: [u8]) -> Text? {
+  if not reply.is_for_large_roof(bytes) { return reply.answer(bytes) }
+  semaphore.with_permit(
+    LargeRoofs,
+    max_wait_for_turn,
+    () => serving.yielding(() => reply.answer(bytes)),
+  ) catch _ {
+    none
+  }
+}
+
 fn handle_datagram(socket: net.Socket, datagram: Datagram) {
-  text = reply.answer(datagram.bytes) else return
+  text = answer_in_turn(datagram.bytes) else return
 
   // A reply that can't be sent is like one that's lost on the way.
   _ = Udp.reply(socket, datagram.sender, text)
@@ -36,11 +54,14 @@ fn handle_datagram(socket: net.Socket, datagram: Datagram) {
 
 // Returns true if it was canceled, and false if the socket failed.
 fn serve(socket: net.Socket) -> Bool {
-  tasks.workers<Datagram>(
-    limits: tasks.request_limits,
-    () => next_datagram(socket),
-    datagram => handle_datagram(socket, datagram),
-  )
+  with LargeRoofs = Semaphore.new(1) {
+    tasks.workers<Datagram>(
+      limits: tasks.request_limits,
+      () => next_datagram(socket),
+      datagram => handle_datagram(socket, datagram),
+    )
+  }
+
   tasks.is_canceled()
 }
 

@@ -32,6 +32,17 @@ test "dealers who ask at once each get their own answer" {
   })
 }
 
+test "large roofs that arrive at once take turns, and all are answered" {
+  with_server(() => {
+    store = "shape=gable length=60000 width=40000 pitch=20 overhang=600 truck=3000"
+    requests = List.filled_by(3, i => "LIST d{i} {store}")
+    expect reply.is_for_large_roof(requests[0]) and not reply.is_for_large_roof("LIST a {gable}")
+
+    replies = simulate(only: [], () => tasks.map_index(3, i => send("dealer-{i}", requests[i])))
+    for i, request in requests { expect replies[i] == reply.answer(request) }
+  })
+}
+
 test "a datagram that isn't a request, or is too long, gets no reply" {
   with_server(() => {
     expect send("stranger", "ERR a1 invalid shape\n") == ""

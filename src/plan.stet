@@ -26,18 +26,23 @@ pub type Plan {
   claim @caps.length <= @stock.truck
 
 pub fn Plan.new(roof: Roof, stock: Stock) -> Plan {
-  claim fails == (roof.faces().sum(face => layout.places(face, stock)) > max_places)
+  claim fails == (places(roof, stock) > max_places)
   claim if succeeds { result.faces == roof.faces() and result.stock == stock }
 
-  faces = roof.faces()
-  if faces.sum(face => layout.places(face, stock)) > max_places { fail TooManySheets {} }
+  if places(roof, stock) > max_places { fail TooManySheets {} }
 
+  faces = roof.faces()
   var pieces = List<Piece>()
   for face in faces { pieces.append(layout.lay(face, stock)) }
 
   sheets = cutting.nest(pieces, stock)
   laid_area = waste.laid_area(faces, pieces, stock)
   Plan { stock, faces, pieces, sheets, caps: ridge_caps(roof, stock), laid_area }
+}
+
+// The most pieces that a roof can take, which is known without laying them.
+pub fn places(roof: Roof, stock: Stock) -> Int {
+  roof.faces().sum(face => layout.places(face, stock))
 }
 
 // Each ridge and each hip gets whole pieces of its own, which overlap by the end lap.

@@ -11,6 +11,7 @@ const max_reply_size = 1200
 // The sender's address may be forged, so a reply mustn't be much larger than its request.
 const max_amplification = 3
 
+const max_small_places = 1_000
 const min_lot_size = " 1x1".size
 
 // Returns none if the datagram should get no reply.
@@ -29,6 +30,13 @@ pub fn answer(datagram: [u8]) -> Text? {
   fitted = if text.size <= room { text } else { refusal_text(envelope.id, "pad") }
   if fitted.size > room { panic("a verb and an id leave room to ask for padding") }
   fitted
+}
+
+// A roof that isn't large is answered in a few milliseconds at most.
+pub fn is_for_large_roof(datagram: [u8]) -> Bool {
+  envelope = request.open(datagram) else return false
+  asked = envelope.read() catch _ { return false }
+  plan.places(asked.roof, asked.stock) > max_small_places
 }
 
 fn refusal_text(id: Str, reason: Str) -> Text { "ERR {id} {reason}\n" }

@@ -1,0 +1,75 @@
+#!/usr/bin/env python3
+"""Runs the largest requests through the real server, alone and then as a flood."""
+import os
+import socket
+import subprocess
+import time
+
+HOUSE = "shape=hip length=8000 width=6000 pitch=30 overhang=600"
+LARGEST = "shape=hip length=100000 width=100000 pitch=75 overhang=3000 truck=30000"
+
+# Exactly the most pieces that a roof may have, and all of them angled.
+SLOWEST = "shape=hip length=2799 width=2799 pitch=30 overhang=0 sheet=300 rib=1 sidelap=299"
+
+
+def connect(port):
+    client = socket.socket(socket.AF_INET, socket.SOCK_DGRAM)
+    client.connect(("127.0.0.1", port))
+    client.settimeout(10)
+    return client
+
+
+def ask(client, request):
+    client.send(request.ljust(1500).encode())
+    return client.recv(65536).decode()
+
+
+def check_largest(port):
+    client = connect(port)
+    for verb in ("LIST", "CUTS"):
+        for roof in (LARGEST, SLOWEST):
+            reply = ask(client, f"{verb} a {roof}")
+            assert reply.startswith("OK a\n") and len(reply) <= 1200, reply
+    assert ask(client, f"LIST a {SLOWEST.replace('2799', '2800')}") == "ERR a too-many-sheets\n"
+
+
+def check_flood(port):
+    """The flood is about a minute's work, and a dealer's request mustn't wait behind it."""
+    dealer, stranger = connect(port), connect(port)
+    expected = ask(dealer, f"LIST a {HOUSE}")
+    slowest = 0
+    for _ in range(5):
+        for _ in range(100):
+            stranger.send(f"LIST b {SLOWEST}".encode())
+            time.sleep(0.001)
+        start = time.monotonic()
+        assert ask(dealer, f"LIST a {HOUSE}") == expected
+        slowest = max(slowest, time.monotonic() - start)
+    print(f"the slowest reply during the flood took {slowest:.3f} s")
+
+
+def check_memory(pid):
+    """Working on the whole flood at once would take over 500 MB. Only Linux is checked."""
+    if os.path.exists(f"/proc/{pid}/status"):
+        with open(f"/proc/{pid}/status") as status:
+            peak_kb = next(int(line.split()[1]) for line in status if line.startswith("VmHWM:"))
+        assert peak_kb < 200_000, peak_kb
+
+
+def main():
+    port = int(os.environ["PORT"])
+    command = [os.environ["PROGRAM"], "--listen", f"127.0.0.1:{port}"]
+    with subprocess.Popen(command, stdout=subprocess.PIPE) as server:
+        try:
+            assert server.stdout.readline().startswith(b"listening")
+            check_largest(port)
+            check_flood(port)
+            check_memory(server.pid)
+            server.terminate()
+            assert server.wait(10) == 0
+        finally:
+            server.kill()
+
+
+if __name__ == "__main__":
+    main()
