@@ -11,6 +11,8 @@ import serving
 import tasks
 import ./reply
 
+claim never uses Udp.reply except [handle_datagram]
+
 const max_request_size = 1500
 
 // A large roof can take a tenth of a second and a megabyte. So those take turns, and pause for
@@ -46,6 +48,11 @@ fn answer_in_turn(bytes: [u8]) -> Text? {
 }
 
 fn handle_datagram(socket: net.Socket, datagram: Datagram) {
+  claim Udp.reply.calls.size <= 1
+  claim before Udp.reply(_, to, bytes) {
+    to == datagram.sender and bytes.size <= 1200 and bytes.size <= 3 * datagram.bytes.size
+  }
+
   text = answer_in_turn(datagram.bytes) else return
 
   // A reply that can't be sent is like one that's lost on the way.

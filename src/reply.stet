@@ -14,8 +14,9 @@ const max_amplification = 3
 const max_small_places = 1_000
 const min_lot_size = " 1x1".size
 
-// Returns none if the datagram should get no reply.
-pub fn answer(datagram: [u8]) -> Text? {
+// Returns none if the datagram should get no reply. It uses no port, so a request that's sent again
+// gets the same answer.
+pub fn answer(datagram: [u8]) -> Text? uses nothing {
   claim if result is some(text) { text.size <= 1200 and text.size <= 3 * datagram.size }
 
   envelope = try request.open(datagram)

@@ -1,3 +1,6 @@
+import ./roof { Roof }
+import ./stock { Stock }
+
 const house = "length=8000 width=6000 pitch=30 overhang=600"
 
 fn ask(text: Str) -> Text { answer(text) else "" }
@@ -78,4 +81,36 @@ test "CUTS starts at any of the roof's sheets, and at no other" {
   expect ask("CUTS a shape=gable {house} from={each("0", "25", "-1", "x")}")
     == "ERR a invalid from\n"
   expect ask("LIST a shape=gable {house} from=1") == "ERR a unknown from\n"
+}
+
+test "any roof and stock in range get an answer that fits, even without padding" (
+  roof: Roof,
+  stock: Stock,
+) {
+  set_time_limit(120s)
+  verb = each("LIST", "CUTS")
+  fields = [
+    "shape={roof.shape.name} length={roof.length} width={roof.width} overhang={roof.overhang}",
+    "pitch={roof.pitch / 10}.{roof.pitch % 10} profile={stock.profile.name} sheet={stock.width}",
+    "rib={stock.rib} sidelap={stock.side_lap} turn={if stock.can_turn { "yes" } else { "no" }}",
+    "endlap={stock.end_lap} truck={stock.truck} cap={stock.cap}",
+  ]
+
+  text = ask("{verb} a {fields.join(" ")}")
+  if plan.places(roof, stock) > 10_000 {
+    expect text == "ERR a too-many-sheets\n"
+  } else {
+    expect text.starts_with("OK a\n")
+  }
+}
+
+test "even the shortest request for a roof has room for an answer" {
+  walls = "length={each(500, 99_999)} width={each(500, 9_999, 99_999)}"
+  text = "{each("LIST", "CUTS")} a shape=hip {walls} pitch={each(0, 9, 55)} overhang=0"
+  expect ask(text).starts_with("OK a\n")
+}
+
+test "any bytes after a verb and an id get a reply that names the id" (rest: List<u8>) {
+  text = answer(concat(["{each("LIST", "CUTS")} a ", rest])) else ""
+  expect text.starts_with("ERR a ") or text.starts_with("OK a\n")
 }
