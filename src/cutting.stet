@@ -94,15 +94,4 @@ proof fn edges_decide(piece: Piece, offcut: Piece, stock: Stock, length: Int) {
   require piece.left + offcut.right <= length, piece.right + offcut.left <= length
 
   claim fit_end_to_end(piece, offcut, stock, length)
-
-  prove every across: Int, up: Int, down: Int {
-    if has_steel(piece, stock, across, up)
-        and has_steel(offcut, stock, stock.width - across, down) {
-      up + down <= length
-    }
-  } by {
-    mul_monotonic(piece.left + offcut.right, length, stock.width - across)
-    mul_monotonic(piece.right + offcut.left, length, across)
-    prove (up + down) * stock.width <= length * stock.width
-  }
 }

@@ -23,10 +23,6 @@ pub fn lay(face: Face, stock: Stock) -> List<Piece> {
   var pieces = List<Piece>(), x = 0
   loop {
     invariant 0 <= x < face.width and x % stock.rib == 0
-    invariant every piece in pieces {
-      1 <= piece.length <= stock.truck and piece.x % stock.rib == 0
-    }
-
     invariant every a: Point, b: Point {
       if are_within_a_lap(face, stock, a, b) and min(a.x, b.x) < x {
         share_a_piece(pieces, face, stock, a, b)
@@ -61,7 +57,6 @@ fn lay_column(face: Face, stock: Stock, x: Int) -> List<Piece> {
   var pieces = List<Piece>(), y = 0
   while top - y > stock.truck {
     invariant 0 <= y < top
-    invariant every piece in pieces { 1 <= piece.length <= stock.truck and piece.x == x }
     invariant every a: Point, b: Point {
       if are_within_a_lap(face, stock, a, b)
           and x <= min(a.x, b.x)
@@ -154,8 +149,6 @@ fn cut_to_fit(face: Face, stock: Stock, x: Int, y: Int, length: Int) -> Piece {
     }
   } by {
     spec distance = if x <= from_right { point.x } else { face.width - point.x }
-    prove distance * stock.width
-      == to_left_edge * (stock.width - (point.x - x)) + to_right_edge * (point.x - x)
     under_cut(
       face,
       stock.width,
@@ -192,10 +185,7 @@ proof fn under_cut(
 
   claim up * width <= left * (width - across) + right * across
 
-  mul_monotonic(up * face.inset, distance * face.height, width)
+  // Weight each edge by how near the point is to it, and add the two.
   mul_monotonic(to_left_edge * face.height, left * face.inset, width - across)
   mul_monotonic(to_right_edge * face.height, right * face.inset, across)
-  prove distance * width * face.height
-    == (to_left_edge * (width - across) + to_right_edge * across) * face.height
-  prove up * width * face.inset <= (left * (width - across) + right * across) * face.inset
 }

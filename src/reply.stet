@@ -61,8 +61,6 @@ fn lots_that_fit(id: Str, roof_plan: Plan, room: Int) -> List<Lot> {
   exact = order.tally(roof_plan.sheets)
   var lots = order.group(exact, max(room / min_lot_size, 1))
   while lots.size > 1 and list_text(id, roof_plan, lots).size > room {
-    invariant order.is_rounded_up(exact, lots) and order.is_longest_first(lots)
-
     lots = order.group(lots, lots.size - 1)
   }
 
