@@ -15,3 +15,13 @@
 5. A reply comes in one datagram, and is never more than three times the size of its request.
 6. If I send a request again, I get the same answer.
 7. A measurement that's missing, mistyped or out of range is refused, and never guessed.
+
+## Other rules
+- Columns start flush with each face's left corner, and every piece is a sheet's full width.
+- A slope that's too long for the truck is split into as few equal courses as will do, at the same heights across the face. A column whose remainder fits on the truck isn't split again.
+- A sheet gives at most two pieces, and no steel is allowed for the width of a cut.
+- There's no shortest sheet, so the corner of a hip can call for one of a few hundred millimeters, or less.
+- Each ridge and each hip gets whole ridge pieces of its own. A lean-to gets none, and flashing isn't listed.
+- Grouping stops as soon as the reply fits. Each time, it rounds up the length for which that adds the least steel.
+- Roofs with over 1,000 places for pieces take turns. One that waits more than 2 seconds gets no reply.
+- Anyone who can reach the port may ask, and nothing is logged or saved.

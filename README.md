@@ -1,3 +1,82 @@
 # Sheets for This Roof
 
-A stateless UDP server that turns a few roof measurements into a list of sheet lengths.
+A stateless UDP server that turns a few roof measurements into a list of sheet lengths. It unfolds the roof into flat faces, lays overlapping sheets across them, and cuts two angled pieces from one sheet where the ribs and the paint allow.
+
+    stet build
+    tmp/main --listen 127.0.0.1:9000
+
+Then, in another bash shell, ask about a house of 8 m by 6 m:
+
+    exec 3<>/dev/udp/127.0.0.1/9000
+    ask() { printf '%-400s' "$*" >&3; timeout 5 dd bs=1200 count=1 status=none <&3; }
+    ask LIST k7 shape=hip length=8000 width=6000 pitch=30 overhang=600
+
+The reply is:
+
+    OK k7
+    profile corrugated sheet=870 cover=760
+    sheets 8x4770 10x4516 4x4157 1x970 1x416
+    ridge 13x2000
+    m2 roof=76.5 bought=88.2 waste=0.7
+
+That's eight sheets of 4,770 mm, and so on. Each is 870 mm wide, and is laid 760 mm from the last. `waste` is the sheet steel that's cut away, so it doesn't include laps.
+
+## Requests
+A request is one datagram of at most 1,500 bytes. It has `LIST` or `CUTS`, an id of 1 to 16 letters or digits that the reply repeats, and then fields in any order and any case. If no reply comes, send it again. Lengths are whole millimeters.
+
+| Field | Meaning | Range | Default |
+|-|-|-|-|
+| `shape` | | `mono`, `gable`, `hip` | required |
+| `length` | the wall that runs along the ridge or a lean-to's eave | 500 to 100000 | required |
+| `width` | the other wall. For `hip`, the two may be either way round | 500 to 100000 | required |
+| `pitch` | in degrees, such as `22.5` | 0 to 75 | required |
+| `overhang` | measured level, on all four sides | 0 to 3000 | required |
+| `truck` | the longest thing that can be delivered | 1000 to 30000 | 6000 |
+| `profile` | sets the next four defaults | `corrugated`, `box` | `corrugated` |
+| `sheet` | a sheet's full width | 300 to 2000 | 870, or 1070 for `box` |
+| `rib` | from one rib to the next | 1 to 2000 | 76, or 250 |
+| `sidelap` | the least overlap between columns | 1 to 500 | 100, or 60 |
+| `turn` | whether the ribs still match when a sheet is turned end for end | `yes`, `no` | `yes`, or `no` |
+| `endlap` | the least overlap up the slope, and between ridge pieces | 1 to 500 | 150 |
+| `cap` | a ridge piece's length, if the truck can carry it | 1000 to 30000 | 2000 |
+
+**Pad a request with spaces to 400 bytes,** as `ask` does. A reply is at most 1,200 bytes, and at most three times the size of its request, so that a forged sender can't use the server to flood someone. If a list doesn't fit, similar lengths are rounded up together, and a last line such as `grouped +1870` says how many millimeters that added in all.
+
+A refusal is `ERR`, the id and a reason. A datagram with no verb and id gets no reply.
+
+| Reason | Meaning |
+|-|-|
+| `missing NAME`, `invalid NAME`, `repeated NAME`, `unknown NAME` | that field is at fault |
+| `malformed` | a word isn't `name=value` |
+| `no-cover` | `rib` and `sidelap` add up to more than `sheet` |
+| `too-many-sheets` | the faces' columns times their courses come to over 10,000 |
+| `pad` | the request was too short for its reply |
+
+## How to cut the sheets
+`CUTS` takes the same fields, and gives a line for each sheet, as many as fit. Add `from=N` to carry on from sheet N.
+
+    ask CUTS k8 shape=hip length=8000 width=6000 pitch=30 overhang=600 from=4
+
+Its reply begins:
+
+    OK k8
+    cuts 4-23 of 24
+    4157 front 3800,0 4157
+    4516 right 3040,0 4157 3511/4515 + front 0,0 1005 0/1005
+
+A line has the sheet's length, and one or two pieces. If the list was grouped, use the shortest ordered length that's long enough.
+- `right 3040,0 4157` is a piece for the right face. Seen from outside, its lower left corner is 3,040 mm along the eave and 0 mm up the slope, and it's 4,157 mm long. A hip roof's `front` and `back` are its longer sides.
+- `3511/4515` is a sloping cut. Its line meets the piece's left edge 3,511 mm from the square lower end, and its right edge at 4,515 mm. The line may run past either end of the piece, so a number may be negative. What's left over a ridge, a second hip or a face's far edge is trimmed on the roof.
+- The piece after `+` comes from the offcut. Turn that end for end with its paint still up, and measure from the sheet's other square end.
+
+## What's proved
+- The pieces cover every unfolded face, to the millimeter. Any two points of a face that are within a side lap and an end lap of each other lie under one piece, so no joint overlaps by less than was asked for. Columns are a whole number of ribs apart.
+- Every piece is cut from exactly one sheet. Two pieces that share a sheet don't share any steel when both have their paint up, and no sheet is shared unless its ribs can be turned.
+- The lengths from which a list is written give each of those sheets one that's at least as long. None of them is too long for the truck, and nor is a ridge piece.
+- Grouping keeps the number of sheets, and only rounds a length up to another that was on the list.
+- A request gets at most one reply, which goes to its sender. The compiler checks that its text depends on the request alone. Its size is checked on every call, and it's proved that nothing is sent without that check.
+
+## What's only tested
+Reading a request, unfolding a roof into faces, counting ridge pieces, the areas, and writing the replies' text are only tested. So is that every request in range gets an answer, and that a flood of large roofs doesn't hold up a house. test/wire.py rebuilds 300 random roofs from the real server's replies, and checks them against geometry of its own.
+
+Pairing offcuts and grouping lengths both save steel, but neither promises the least possible.
