@@ -97,7 +97,7 @@ fn Fields.roof(edit self) -> Roof {
     shape: @required("shape", value => Shape.from_name(value)),
     length: @required("length", value => Wall.of(try value.to_int())),
     width: @required("width", value => Wall.of(try value.to_int())),
-    pitch: @required("pitch", value => Pitch.of(try decimal.read(value, 1))),
+    pitch: @required("pitch", read_pitch),
     overhang: @required("overhang", value => Overhang.of(try value.to_int())),
   }
 }
@@ -120,6 +120,11 @@ fn Fields.stock(edit self) -> Stock {
     truck: @optional("truck", value => Length.of(try value.to_int())) else typical.truck,
     cap: @optional("cap", value => Length.of(try value.to_int())) else typical.cap,
   }
+}
+
+// `decimal.read` takes an exponent, and would turn 3e0, a slip for 30, into 3 degrees.
+fn read_pitch(value: Str) -> Pitch? {
+  if value.has('e') { none } else { Pitch.of(try decimal.read(value, 1)) }
 }
 
 table yes_or_no(word: Str) -> Bool? {

@@ -26,6 +26,12 @@ test "a measurement is never guessed" {
     and invalid == name
 }
 
+test "a stray e in a pitch isn't read as an exponent" {
+  expect read_fields(
+    house.replace("22.5", each("3e0", "3E0", "2e1", "22.5e0", "300e-1"))
+  ) fails :invalid("pitch")
+}
+
 test "a wall in meters is refused" {
   expect read_fields(house.replace("8000", "8")) fails :invalid("length")
 }
