@@ -21,6 +21,7 @@ pub type Plan {
   pub readonly laid_area: Int,  // in square millimeters
 }
   claim every face in @faces { covers(@pieces, face, @stock) }
+  claim every piece in @pieces { piece.x % @stock.rib == 0 }
   claim every piece: Piece { times_cut(@sheets, piece) == @pieces.count_of(piece) }
   claim every sheet in @sheets { is_usable(sheet, @stock) }
   claim @caps.length <= @stock.truck
