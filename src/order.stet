@@ -8,12 +8,13 @@ pub spec fn count_at_least(lots: [Lot], length: Int) -> Int {
 }
 
 pub spec fn is_longest_first(lots: [Lot]) -> Bool {
-  every i in 1..lots.size { lots[i - 1].length >= lots[i].length }
+  every i in 1..lots.size { lots[i - 1].length > lots[i].length }
 }
 
 // Returns one lot for each length.
 pub fn tally(sheets: [Sheet]) -> List<Lot> {
   claim is_longest_first(result)
+  claim result.sum(lot => lot.count) == sheets.size
   claim every length: Int {
     count_at_least(result, length) == sheets.count(sheet => sheet.length >= length)
   }
@@ -43,14 +44,17 @@ pub fn total_length(lots: [Lot]) -> Int { lots.sum(lot => lot.count * lot.length
 
 // `grouped` has as many sheets as `exact`, and for every length it has no fewer that are that long.
 // So each exact sheet can be matched with its own grouped one that's no shorter. No length is new,
-// so none is too long for the truck.
+// so none is too long for the truck. And no sheet passes over a length that's still on the list.
 pub spec fn is_rounded_up(exact: [Lot], grouped: [Lot]) -> Bool {
   grouped.sum(lot => lot.count) == exact.sum(lot => lot.count)
     and (every length: Int {
       count_at_least(grouped, length) >= count_at_least(exact, length)
     })
-    and every lot in grouped {
+    and (every lot in grouped {
       any original in exact { original.length == lot.length }
+    })
+    and every lot in grouped {
+      count_at_least(grouped, lot.length + 1) == count_at_least(exact, lot.length + 1)
     }
 }
 

@@ -67,12 +67,21 @@ fn lots_that_fit(id: Str, roof_plan: Plan, room: Int) -> List<Lot> {
   lots
 }
 
-// Each of the plan's sheets can be matched with its own ordered one that's no shorter, and the
-// truck can carry them all.
+// The lots are the plan's sheets and no others, each at the shortest listed length that's long
+// enough. Every listed length is one that some sheet needs, and the truck can carry it.
 spec fn is_order_for(roof_plan: Plan, lots: [Lot]) -> Bool {
-  (every lot in lots { lot.length <= roof_plan.stock.truck }) and every length: Int {
-    order.count_at_least(lots, length) >= roof_plan.sheets.count(sheet => sheet.length >= length)
-  }
+  sheets = roof_plan.sheets
+  order.is_longest_first(lots)
+    and lots.sum(lot => lot.count) == sheets.size
+    and (every length: Int {
+      order.count_at_least(lots, length) >= sheets.count(sheet => sheet.length >= length)
+    })
+    and every lot in lots {
+      lot.length <= roof_plan.stock.truck
+        and (any sheet in sheets { sheet.length == lot.length })
+        and order.count_at_least(lots, lot.length + 1)
+          == sheets.count(sheet => sheet.length >= lot.length + 1)
+    }
 }
 
 fn list_text(id: Str, roof_plan: Plan, lots: [Lot]) -> Text {
