@@ -1,6 +1,7 @@
 // Reads a request, such as `LIST k7 shape=hip length=8000 width=6000 pitch=30 overhang=600`.
 import decimal
-import ./roof { Overhang, Pitch, Roof, Shape, Wall }
+import ./pitch { Pitch }
+import ./roof { Overhang, Roof, Shape, Wall }
 import ./stock { Lap, Length, Profile, RibSpacing, SheetWidth, Stock }
 
 const max_name_size = 16

@@ -1,9 +1,9 @@
 // Unfolds a roof into flat faces. Every length is in millimeters.
+import ./pitch { Pitch, level, slope_factor }
 
 pub type Shape = mono | gable | hip
 pub type Wall = Int where 500 <= it <= 100_000
 pub type Overhang = Int where 0 <= it <= 3_000
-pub type Pitch = Int where 0 <= it <= 750  // in tenths of a degree
 
 // The front and back walls are `length` long, except that a hip roof's front is its longer side.
 // The overhang is measured level.
@@ -23,15 +23,15 @@ pub data Face { side: Side, width: Extent, height: Extent, inset: Int }
 pub fn Roof.faces(self) -> List<Face> {
   (along, across) = @eaves()
   match @shape {
-    :mono => [Face { side: :front, width: along, height: @slope_over(F64(across)), inset: 0 }]
+    :mono => [Face { side: :front, width: along, height: @slope_over_half(2 * across), inset: 0 }]
     :gable => {
-      height = @slope_over(F64(across) / 2.0)
+      height = @slope_over_half(across)
       front = Face { side: :front, width: along, height, inset: 0 }
       [front, Face { ..front, side: :back }]
     }
     :hip => {
       span = min(along, across)
-      height = @slope_over(F64(span) / 2.0)
+      height = @slope_over_half(span)
       front = Face { side: :front, width: max(along, across), height, inset: span / 2 }
       left = Face { ..front, side: :left, width: span }
       [front, Face { ..front, side: :back }, left, Face { ..left, side: :right }]
@@ -46,8 +46,8 @@ pub fn Roof.ridges(self) -> List<Int> {
     :mono => []
     :gable => [along]
     :hip => {
-      run = F64(min(along, across)) / 2.0
-      hip = whole_millimeters(run.hypot(F64(@slope_over(run))))
+      span = min(along, across)
+      hip = hip_length(span, @slope_over_half(span))
       var ridges = List<Int>.filled(4, hip)
       if along != across { ridges.push((along - across).abs()) }
       ridges
@@ -58,13 +58,16 @@ pub fn Roof.ridges(self) -> List<Int> {
 // The size of the roof as it's seen from above.
 fn Roof.eaves(self) -> (Int, Int) { (@length + 2 * @overhang, @width + 2 * @overhang) }
 
-// The distance up the slope that spans `run` on the level.
-fn Roof.slope_over(self, run: F64) -> Extent {
-  whole_millimeters(run / (F64(@pitch) / 10.0).to_radians().cos())
+// The distance up the slope that crosses half of `span` on the level, rounded up.
+fn Roof.slope_over_half(self, span: Int) -> Extent {
+  (span * slope_factor(@pitch)).ceil_div(2 * level)
 }
 
-fn whole_millimeters(distance: F64) -> Extent {
-  distance.ceil().to_int(1, 500_000) else panic("a Roof's ranges keep its distances in range")
+// The sloping side of a triangular face, rounded up.
+fn hip_length(width: Int, height: Int) -> Int {
+  square = (width * width).ceil_div(4) + height * height
+  root = square.isqrt()
+  if root * root == square { root } else { root + 1 }
 }
 
 // In square millimeters.
