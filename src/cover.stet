@@ -1,7 +1,8 @@
-// What it means for pieces to cover a face. Only claims use this, and it calls nothing that lays
-// pieces out.
+// What it means for pieces to cover a roof. Only claims use this, and it calls nothing that unfolds
+// a roof or lays pieces out.
 import ./layout { Piece }
-import ./roof { Face }
+import ./pitch { level, slope_factor }
+import ./roof { Face, Roof, Side }
 import ./stock { Stock }
 
 // A point on an unfolded face, in millimeters along its eave and up its slope.
@@ -46,5 +47,53 @@ pub spec fn share_a_piece(pieces: [Piece], face: Face, stock: Stock, a: Point, b
 pub spec fn covers(pieces: [Piece], face: Face, stock: Stock) -> Bool {
   every a: Point, b: Point {
     if are_within_a_lap(face, stock, a, b) { share_a_piece(pieces, face, stock, a, b) }
+  }
+}
+
+// Whether a point is on one side of the roof that was asked for. It goes by the roof as it's seen
+// from above, where a hip leaves each corner at 45 degrees, and it rounds no length.
+pub spec fn is_on_roof(roof: Roof, side: Side, point: Point) -> Bool {
+  opaque
+
+  along = roof.length + 2 * roof.overhang
+  across = roof.width + 2 * roof.overhang
+  is_front_or_back = side == :front or side == :back
+  match roof.shape {
+    :mono => side == :front and 0 <= point.x <= along and is_within_half(roof, point, 2 * across)
+    :gable => is_front_or_back and 0 <= point.x <= along and is_within_half(roof, point, across)
+    :hip => {
+      eave = if is_front_or_back { max(along, across) } else { min(along, across) }
+      is_within_half(roof, point, min(along, across))
+        and is_within_half(roof, point, 2 * point.x)
+        and is_within_half(roof, point, 2 * (eave - point.x))
+    }
+  }
+}
+
+// Whether a point is at most half of `span` in from its eave, on the level.
+spec fn is_within_half(roof: Roof, point: Point, span: Int) -> Bool {
+  0 <= 2 * point.y * level <= span * slope_factor(roof.pitch)
+}
+
+// The face is no smaller anywhere than its side of the roof.
+pub spec fn is_large_enough(face: Face, roof: Roof) -> Bool {
+  opaque
+
+  every point: Point {
+    if is_on_roof(roof, face.side, point) { is_on(face, point) }
+  }
+}
+
+// As `covers`, but for the whole roof that was asked for, however it was unfolded.
+pub spec fn covers_roof(pieces: [Piece], roof: Roof, stock: Stock) -> Bool {
+  every side: Side, a: Point, b: Point {
+    if is_on_roof(roof, side, a)
+        and is_on_roof(roof, side, b)
+        and -stock.side_lap <= a.x - b.x <= stock.side_lap
+        and -stock.end_lap <= a.y - b.y <= stock.end_lap {
+      any piece in pieces {
+        piece.side == side and is_under(piece, stock, a) and is_under(piece, stock, b)
+      }
+    }
   }
 }

@@ -1,5 +1,5 @@
 // Puts the steps together for a whole roof.
-import ./cover { covers }
+import ./cover { covers, covers_roof }
 import ./cutting { Sheet, is_usable, times_cut }
 import ./layout { Piece }
 import ./order { Lot }
@@ -13,6 +13,7 @@ const max_places = 10_000
 pub data TooManySheets {}
 
 pub type Plan {
+  pub readonly roof: Roof,
   pub readonly stock: Stock,
   pub readonly faces: List<Face>,
   pub readonly pieces: List<Piece>,
@@ -20,6 +21,7 @@ pub type Plan {
   pub readonly caps: Lot,
   pub readonly laid_area: Int,  // in square millimeters
 }
+  claim covers_roof(@pieces, @roof, @stock)
   claim every face in @faces { covers(@pieces, face, @stock) }
   claim every piece in @pieces { piece.x % @stock.rib == 0 }
   claim every piece: Piece { times_cut(@sheets, piece) == @pieces.count_of(piece) }
@@ -28,7 +30,9 @@ pub type Plan {
 
 pub fn Plan.new(roof: Roof, stock: Stock) -> Plan {
   claim fails == (places(roof, stock) > max_places)
-  claim if succeeds { result.faces == roof.faces() and result.stock == stock }
+  claim if succeeds {
+    result.roof == roof and result.faces == roof.faces() and result.stock == stock
+  }
 
   if places(roof, stock) > max_places { fail TooManySheets {} }
 
@@ -38,7 +42,7 @@ pub fn Plan.new(roof: Roof, stock: Stock) -> Plan {
 
   sheets = cutting.nest(pieces, stock)
   laid_area = waste.laid_area(faces, pieces, stock)
-  Plan { stock, faces, pieces, sheets, caps: ridge_caps(roof, stock), laid_area }
+  Plan { roof, stock, faces, pieces, sheets, caps: ridge_caps(roof, stock), laid_area }
 }
 
 // The most pieces that a roof can take, which is known without laying them.

@@ -1,4 +1,5 @@
 // Unfolds a roof into flat faces. Every length is in millimeters.
+import ./cover { Point, is_large_enough, is_on, is_on_roof }
 import ./pitch { Pitch, level, slope_factor }
 
 pub type Shape = mono | gable | hip
@@ -21,6 +22,15 @@ pub data Face { side: Side, width: Extent, height: Extent, inset: Int }
 
 // Every rounding here makes a face larger, so what covers it also covers the real one.
 pub fn Roof.faces(self) -> List<Face> {
+  claim every face in result { is_large_enough(face, self) }
+
+  // No side is left out.
+  claim every side: Side, point: Point {
+    if is_on_roof(self, side, point) {
+      any face in result { face.side == side }
+    }
+  }
+
   (along, across) = @eaves()
   match @shape {
     :mono => [Face { side: :front, width: along, height: @slope_over_half(2 * across), inset: 0 }]
@@ -34,7 +44,20 @@ pub fn Roof.faces(self) -> List<Face> {
       height = @slope_over_half(span)
       front = Face { side: :front, width: max(along, across), height, inset: span / 2 }
       left = Face { ..front, side: :left, width: span }
-      [front, Face { ..front, side: :back }, left, Face { ..left, side: :right }]
+      faces: List<Face> = [
+        front,
+        Face { ..front, side: :back },
+        left,
+        Face { ..left, side: :right },
+      ]
+      prove every face in faces, point: Point {
+        if is_on_roof(self, face.side, point) { is_on(face, point) }
+      } by {
+        under_hip(face, slope_factor(@pitch), point.x, point.y)
+        under_hip(face, slope_factor(@pitch), face.width - point.x, point.y)
+      }
+
+      faces
     }
   }
 }
@@ -60,6 +83,8 @@ fn Roof.eaves(self) -> (Int, Int) { (@length + 2 * @overhang, @width + 2 * @over
 
 // The distance up the slope that crosses half of `span` on the level, rounded up.
 fn Roof.slope_over_half(self, span: Int) -> Extent {
+  claim 2 * (result - 1) * level < span * slope_factor(@pitch) <= 2 * result * level
+
   (span * slope_factor(@pitch)).ceil_div(2 * level)
 }
 
@@ -72,3 +97,15 @@ fn hip_length(width: Int, height: Int) -> Int {
 
 // In square millimeters.
 pub fn Face.area(self) -> Int { (@width - @inset) * @height }
+
+// A face's hip is at least as steep as the roof's, so a point that's under the roof's is under it.
+proof fn under_hip(face: Face, factor: Int, from_corner: Int, up: Int) {
+  require from_corner >= 0
+  require face.inset * factor <= face.height * level
+  require up * level <= from_corner * factor
+
+  claim up * face.inset <= from_corner * face.height
+
+  mul_monotonic(up * level, from_corner * factor, face.inset)
+  mul_monotonic(face.inset * factor, face.height * level, from_corner)
+}
