@@ -3,6 +3,7 @@ import ./cover { covers, covers_roof }
 import ./cutting { Sheet, is_usable, times_cut }
 import ./layout { Piece }
 import ./order { Lot }
+import ./ridge { are_caps_for, are_ridges_of }
 import ./roof { Face, Roof }
 import ./stock { Stock }
 import ./waste
@@ -18,6 +19,7 @@ pub type Plan {
   pub readonly faces: List<Face>,
   pub readonly pieces: List<Piece>,
   pub readonly sheets: List<Sheet>,
+  pub readonly ridges: List<Int>,
   pub readonly caps: Lot,
   pub readonly laid_area: Int,  // in square millimeters
 }
@@ -26,6 +28,7 @@ pub type Plan {
   claim every piece in @pieces { piece.x % @stock.rib == 0 }
   claim every piece: Piece { times_cut(@sheets, piece) == @pieces.count_of(piece) }
   claim every sheet in @sheets { is_usable(sheet, @stock) }
+  claim are_ridges_of(@roof, @ridges) and are_caps_for(@ridges, @stock, @caps)
   claim @caps.length <= @stock.truck
 
 pub fn Plan.new(roof: Roof, stock: Stock) -> Plan {
@@ -42,19 +45,13 @@ pub fn Plan.new(roof: Roof, stock: Stock) -> Plan {
 
   sheets = cutting.nest(pieces, stock)
   laid_area = waste.laid_area(faces, pieces, stock)
-  Plan { roof, stock, faces, pieces, sheets, caps: ridge_caps(roof, stock), laid_area }
+  ridges = roof.ridges()
+  Plan { roof, stock, faces, pieces, sheets, ridges, caps: ridge.caps(ridges, stock), laid_area }
 }
 
 // The most pieces that a roof can take, which is known without laying them.
 pub fn places(roof: Roof, stock: Stock) -> Int {
   roof.faces().sum(face => layout.places(face, stock))
-}
-
-// Each ridge and each hip gets whole pieces of its own, which overlap by the end lap.
-fn ridge_caps(roof: Roof, stock: Stock) -> Lot {
-  length = min(stock.cap, stock.truck)
-  count = roof.ridges().sum(ridge => layout.count_to_span(ridge, length, length - stock.end_lap))
-  Lot { count, length }
 }
 
 // In square millimeters.

@@ -1,6 +1,7 @@
 // Unfolds a roof into flat faces. Every length is in millimeters.
 import ./cover { Point, is_large_enough, is_on, is_on_roof }
 import ./pitch { Pitch, level, slope_factor }
+import ./ridge { are_ridges_of, reaches_up_hip }
 
 pub type Shape = mono | gable | hip
 pub type Wall = Int where 500 <= it <= 100_000
@@ -64,13 +65,17 @@ pub fn Roof.faces(self) -> List<Face> {
 
 // The length of each line where two faces meet, rounded up.
 pub fn Roof.ridges(self) -> List<Int> {
+  claim are_ridges_of(self, result)
+
   (along, across) = @eaves()
   match @shape {
     :mono => []
     :gable => [along]
     :hip => {
       span = min(along, across)
-      hip = hip_length(span, @slope_over_half(span))
+      height = @slope_over_half(span)
+      hip = hip_length(span, height)
+      proof hip_is_long_enough(hip, span, height, slope_factor(@pitch))
       var ridges = List<Int>.filled(4, hip)
       if along != across { ridges.push((along - across).abs()) }
       ridges
@@ -90,6 +95,8 @@ fn Roof.slope_over_half(self, span: Int) -> Extent {
 
 // The sloping side of a triangular face, rounded up.
 fn hip_length(width: Int, height: Int) -> Int {
+  claim result >= 0 and 4 * result * result >= width * width + 4 * height * height
+
   square = (width * width).ceil_div(4) + height * height
   root = square.isqrt()
   if root * root == square { root } else { root + 1 }
@@ -108,4 +115,15 @@ proof fn under_hip(face: Face, factor: Int, from_corner: Int, up: Int) {
 
   mul_monotonic(up * level, from_corner * factor, face.inset)
   mul_monotonic(face.inset * factor, face.height * level, from_corner)
+}
+
+// A face is at least as high as the roof's slope, so its side is at least as long as the hip.
+proof fn hip_is_long_enough(hip: Int, span: Int, height: Int, factor: Int) {
+  require hip >= 0, 4 * hip * hip >= span * span + 4 * height * height
+  require 0 <= span * factor <= 2 * height * level
+
+  claim reaches_up_hip(hip, span, factor)
+
+  mul_monotonic(span * factor, 2 * height * level, span * factor)
+  mul_monotonic(span * factor, 2 * height * level, 2 * height * level)
 }
