@@ -2,20 +2,28 @@
 // lines may not fit in one datagram, so the client asks for them a page at a time.
 import ./cutting { Sheet }
 import ./layout { Piece }
+import ./protocol { is_page, spelled_page, spelled_sheet }
 
 // Lists as many sheets as fit in `room` bytes, and at least one. Sheets are numbered from 1.
 pub fn page(id: Str, sheets: [Sheet], first: Int, room: Int) -> Text {
   require 1 <= first <= sheets.size
 
+  claim is_page(result, id, sheets, first)
+
   var last = first, lines = sheet_line(sheets[first - 1])
-  for sheet in sheets[first..] {
+  for at, sheet in sheets[first..] {
+    invariant last == first + at
+    invariant lines == sheets[first - 1..last].flat_map(done => spelled_sheet(done))
+
     line = sheet_line(sheet)
     if heading(id, first, last + 1, sheets.size).size + lines.size + line.size > room { break }
     lines.add(line)
     last += 1
   }
 
-  heading(id, first, last, sheets.size) + lines
+  text = heading(id, first, last, sheets.size) + lines
+  prove text == spelled_page(id, sheets, first, last)
+  text
 }
 
 fn heading(id: Str, first: Int, last: Int, count: Int) -> Text {
@@ -23,6 +31,8 @@ fn heading(id: Str, first: Int, last: Int, count: Int) -> Text {
 }
 
 fn sheet_line(sheet: Sheet) -> Text {
+  claim result == spelled_sheet(sheet)
+
   line = "{sheet.length} {piece_text(sheet.piece)}"
   if sheet.offcut is some(offcut) { "{line} + {piece_text(offcut)}\n" } else { "{line}\n" }
 }

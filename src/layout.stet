@@ -11,7 +11,7 @@ import ./stock { Stock }
 // `right`. That line may run off either end of the piece. If the end is square, both are `length`.
 pub data Piece { side: Side, x: Int, y: Int, length: Int, left: Int, right: Int }
 
-pub fn Piece.is_square(self) -> Bool { @left == @right }
+pub fn Piece.is_square(self) -> Bool { @left == @length and @right == @length }
 
 pub fn lay(face: Face, stock: Stock) -> List<Piece> {
   claim covers(result, face, stock)
