@@ -2,6 +2,51 @@
 // that writes a reply.
 import ./cutting { Sheet }
 import ./layout { Piece }
+import ./order { Lot }
+import ./plan { Plan }
+
+// The lots are the plan's sheets and no others, each at the shortest listed length that's long
+// enough. Every listed length is one that some sheet needs, and the truck can carry it.
+pub spec fn is_order_for(roof_plan: Plan, lots: [Lot]) -> Bool {
+  sheets = roof_plan.sheets
+  order.is_longest_first(lots)
+    and lots.sum(lot => lot.count) == sheets.size
+    and (every length: Int {
+      order.count_at_least(lots, length) >= sheets.count(sheet => sheet.length >= length)
+    })
+    and every lot in lots {
+      lot.length <= roof_plan.stock.truck
+        and (any sheet in sheets { sheet.length == lot.length })
+        and order.count_at_least(lots, lot.length + 1)
+          == sheets.count(sheet => sheet.length >= lot.length + 1)
+    }
+}
+
+pub spec fn spelled_lot(lot: Lot) -> [u8] { "{lot.count}x{lot.length}".bytes }
+
+// It stops where the areas begin.
+pub spec fn spelled_list(id: [u8], roof_plan: Plan, lots: [Lot]) -> [u8] {
+  stock = roof_plan.stock
+  cover = (stock.width - stock.side_lap) / stock.rib * stock.rib
+  sheets = lots.map(lot => spelled_lot(lot)).join(" ")
+  ridge = if roof_plan.caps.count == 0 { "none".bytes } else { spelled_lot(roof_plan.caps) }
+  "OK ".bytes
+    + id
+    + "\nprofile {stock.profile.name} sheet={stock.width} cover={cover}".bytes
+    + "\nsheets ".bytes
+    + sheets
+    + "\nridge ".bytes
+    + ridge
+    + "\nm2 roof=".bytes
+}
+
+pub spec fn is_list(text: [u8], id: [u8], roof_plan: Plan) -> Bool {
+  opaque
+
+  any lots: List<Lot> {
+    is_order_for(roof_plan, lots) and spelled_list(id, roof_plan, lots).is_prefix_of(text)
+  }
+}
 
 // A cut is left out only if it would take nothing off.
 spec fn spelled_piece(piece: Piece) -> [u8] {

@@ -3,6 +3,7 @@ import decimal
 import ./cuts
 import ./order { Lot }
 import ./plan { Plan }
+import ./protocol { is_list, is_order_for, spelled_list, spelled_lot }
 import ./request { Envelope }
 
 // This crosses a mobile network without being split into fragments.
@@ -67,25 +68,11 @@ fn lots_that_fit(id: Str, roof_plan: Plan, room: Int) -> List<Lot> {
   lots
 }
 
-// The lots are the plan's sheets and no others, each at the shortest listed length that's long
-// enough. Every listed length is one that some sheet needs, and the truck can carry it.
-spec fn is_order_for(roof_plan: Plan, lots: [Lot]) -> Bool {
-  sheets = roof_plan.sheets
-  order.is_longest_first(lots)
-    and lots.sum(lot => lot.count) == sheets.size
-    and (every length: Int {
-      order.count_at_least(lots, length) >= sheets.count(sheet => sheet.length >= length)
-    })
-    and every lot in lots {
-      lot.length <= roof_plan.stock.truck
-        and (any sheet in sheets { sheet.length == lot.length })
-        and order.count_at_least(lots, lot.length + 1)
-          == sheets.count(sheet => sheet.length >= lot.length + 1)
-    }
-}
-
 fn list_text(id: Str, roof_plan: Plan, lots: [Lot]) -> Text {
   proved require is_order_for(roof_plan, lots)
+
+  claim spelled_list(id, roof_plan, lots).is_prefix_of(result)
+  claim is_list(result, id, roof_plan)
 
   stock = roof_plan.stock
   length = order.total_length(lots)
@@ -105,7 +92,11 @@ fn list_text(id: Str, roof_plan: Plan, lots: [Lot]) -> Text {
   if added > 0 { "{text}grouped +{added}\n" } else { text }
 }
 
-fn lot_text(lot: Lot) -> Text { "{lot.count}x{lot.length}" }
+fn lot_text(lot: Lot) -> Text {
+  claim result == spelled_lot(lot)
+
+  "{lot.count}x{lot.length}"
+}
 
 // To the nearest tenth.
 fn square_meters(square_millimeters: Int) -> Text {
