@@ -37,6 +37,8 @@ fn next_datagram(socket: net.Socket) -> tasks.Next<Datagram> {
 
 // A large roof that doesn't get a turn gets no reply, and its client sends it again.
 fn answer_in_turn(bytes: [u8]) -> Text? {
+  claim if result is some(text) { reply.answer(bytes) == text }
+
   if not reply.is_for_large_roof(bytes) { return reply.answer(bytes) }
   semaphore.with_permit(
     LargeRoofs,
@@ -51,6 +53,17 @@ fn handle_datagram(socket: net.Socket, datagram: Datagram) {
   claim Udp.reply.calls.size <= 1
   claim before Udp.reply(_, to, bytes) {
     to == datagram.sender and bytes.size <= 1200 and bytes.size <= 3 * datagram.bytes.size
+  }
+
+  // What's sent depends on the request alone.
+  claim before Udp.reply(_, _, bytes) {
+    reply.answer(datagram.bytes) is some(text) and text == bytes
+  }
+
+  // Only a request for a large roof can go unanswered.
+  claim if reply.answer(datagram.bytes) is not none
+      and not reply.is_for_large_roof(datagram.bytes) {
+    Udp.reply called
   }
 
   text = answer_in_turn(datagram.bytes) else return

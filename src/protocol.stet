@@ -4,6 +4,7 @@ import ./cutting { Sheet }
 import ./layout { Piece }
 import ./order { Lot }
 import ./plan { Plan }
+import ./request { Question }
 
 // The lots are the plan's sheets and no others, each at the shortest listed length that's long
 // enough. Every listed length is one that some sheet needs, and the truck can carry it.
@@ -75,4 +76,17 @@ pub spec fn is_page(text: [u8], id: [u8], sheets: [Sheet], first: Int) -> Bool {
   opaque
 
   first >= 1 and any last in first..=sheets.size { text == spelled_page(id, sheets, first, last) }
+}
+
+pub spec fn is_refusal(text: [u8], id: [u8], reason: [u8]) -> Bool {
+  text == "ERR ".bytes + id + " ".bytes + reason + "\n".bytes
+}
+
+pub spec fn is_answer(text: [u8], id: [u8], question: Question, roof_plan: Plan) -> Bool {
+  match question {
+    :list => is_list(text, id, roof_plan)
+    :cuts(first) if 1 <= first <= roof_plan.sheets.size =>
+      is_page(text, id, roof_plan.sheets, first)
+    :cuts(_) => is_refusal(text, id, "invalid from")
+  }
 }

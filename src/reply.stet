@@ -3,7 +3,7 @@ import decimal
 import ./cuts
 import ./order { Lot }
 import ./plan { Plan }
-import ./protocol { is_list, is_order_for, spelled_list, spelled_lot }
+import ./protocol { is_answer, is_list, is_order_for, is_refusal, spelled_list, spelled_lot }
 import ./request { Envelope }
 
 // This crosses a mobile network without being split into fragments.
@@ -19,16 +19,18 @@ const min_lot_size = " 1x1".size
 // gets the same answer.
 pub fn answer(datagram: [u8]) -> Text? uses nothing {
   claim if result is some(text) { text.size <= 1200 and text.size <= 3 * datagram.size }
+  claim (result is none) == (request.open(datagram) is none)
+
+  // A request gets its full reply, unless it's too short for that.
+  claim if request.open(datagram) is some(envelope) and result is some(text) {
+    room = min(1200, 3 * datagram.size)
+    full = respond(envelope, room)
+    text == full or (full.size > room and is_refusal(text, envelope.id, "pad"))
+  }
 
   envelope = try request.open(datagram)
   room = min(max_reply_size, max_amplification * datagram.size)
-  text = respond(envelope, room) catch e {
-    refusal_text(envelope.id, match e {
-      request.Refusal(refusal) => refusal.words()
-      plan.TooManySheets(_) => "too-many-sheets"
-    })
-  }
-
+  text = respond(envelope, room)
   fitted = if text.size <= room { text } else { refusal_text(envelope.id, "pad") }
   if fitted.size > room { panic("a verb and an id leave room to ask for padding") }
   fitted
@@ -44,14 +46,29 @@ pub fn is_for_large_roof(datagram: [u8]) -> Bool {
 fn refusal_text(id: Str, reason: Str) -> Text { "ERR {id} {reason}\n" }
 
 fn respond(envelope: Envelope, room: Int) -> Text {
-  asked = envelope.read()
-  roof_plan = Plan.new(asked.roof, asked.stock)
-  match asked.question {
-    :list => list_text(envelope.id, roof_plan, lots_that_fit(envelope.id, roof_plan, room))
-    :cuts(first) => {
-      if not (1 <= first <= roof_plan.sheets.size) { fail request.Refusal.invalid("from") }
-      cuts.page(envelope.id, roof_plan.sheets, first, room)
+  // A request that can be read is answered from the plan for its own roof and stock. That doesn't
+  // depend on the verb or the room, so a LIST and every page of CUTS are about the same sheets.
+  claim if envelope.read() returns asked {
+    if plan.places(asked.roof, asked.stock) > 10_000 {
+      is_refusal(result, envelope.id, "too-many-sheets")
+    } else {
+      is_answer(result, envelope.id, asked.question, Plan.new(asked.roof, asked.stock))
     }
+  }
+
+  claim if envelope.read() fails refusal { is_refusal(result, envelope.id, refusal.words()) }
+
+  id = envelope.id
+  asked = envelope.read() catch refusal { return refusal_text(id, refusal.words()) }
+  roof_plan = Plan.new(asked.roof, asked.stock) catch _ {
+    return refusal_text(id, "too-many-sheets")
+  }
+
+  match asked.question {
+    :list => list_text(id, roof_plan, lots_that_fit(id, roof_plan, room))
+    :cuts(first) if 1 <= first <= roof_plan.sheets.size =>
+      cuts.page(id, roof_plan.sheets, first, room)
+    :cuts(_) => refusal_text(id, request.Refusal.invalid("from").words())
   }
 }
 
