@@ -1,5 +1,8 @@
 // Reads a request, such as `LIST k7 shape=hip length=8000 width=6000 pitch=30 overhang=600`.
 import decimal
+import ./meaning {
+  describe_roof, describe_stock, given, is_pitch, is_request, is_roof_field, is_stock_field, number,
+}
 import ./pitch { Pitch }
 import ./roof { Overhang, Roof, Shape, Wall }
 import ./stock { Lap, Length, Profile, RibSpacing, SheetWidth, Stock }
@@ -38,6 +41,14 @@ pub fn Refusal.words(self) -> Text {
 // Returns none for what isn't a request. That includes every reply, so two servers can't be set to
 // answering each other.
 pub fn open(datagram: [u8]) -> Envelope? {
+  spec sent = datagram.utf8_lossy().word_list()
+  claim (result is not none) == is_request(sent)
+  claim if result is some(envelope) {
+    envelope.verb.name == sent[0].lower_ascii()
+      and envelope.id == sent[1]
+      and envelope.fields == sent[2..].map(word => word.lower_ascii())
+  }
+
   words = datagram.utf8_lossy().words().map(word => copy word)
   [verb, id, ..] = words[..] else return none
   if not is_name(id) { return none }
@@ -56,6 +67,28 @@ fn is_name(word: Str) -> Bool {
 }
 
 pub fn Envelope.read(self) -> Request {
+  // Nothing is guessed.
+  claim if succeeds {
+    describe_roof(@fields, result.roof) and describe_stock(@fields, result.stock)
+  }
+
+  claim if succeeds {
+    match result.question {
+      :list => @verb == :list
+      :cuts(first) => @verb == :cuts and number(@fields, "from", 1) == first
+    }
+  }
+
+  // No word is ignored, or overruled by another.
+  claim if succeeds {
+    every word in @fields {
+      (name, value) = word.bytes.cut('=')
+      (is_roof_field(name) or is_stock_field(name) or (@verb == :cuts and name == "from"))
+        and value is not none
+        and value == given(@fields, name)
+    }
+  }
+
   var fields = Fields.new(@fields)
   roof = fields.roof()
   stock = fields.stock()
@@ -69,11 +102,44 @@ pub fn Envelope.read(self) -> Request {
   Request { question, roof, stock }
 }
 
-type Fields { unread: Map<Text, Text> }
+type Fields { unread: Map<Text, Text>, words: ProofOnly<List<Text>> }
+
+// The field hasn't been taken yet.
+spec fn Fields.has_left(self, name: Text) -> Bool {
+  if @unread.get(name) is some(value) {
+    given(@words, name) == value.bytes
+  } else {
+    given(@words, name) is none
+  }
+}
 
 fn Fields.new(words: [Text]) -> Fields {
+  claim if succeeds {
+    result.words == words and every name: Text { result.has_left(name) }
+  }
+
+  claim if succeeds {
+    every word in words {
+      (name, rest) = word.cut('=')
+      rest is some(value) and result.unread.get(name) is some(kept) and kept == value
+    }
+  }
+
   var unread = Map<Text, Text>()
-  for word in words {
+  for at, word in words {
+    invariant every name: Text {
+      if unread.get(name) is some(value) {
+        given(words[..at], name) == value.bytes
+      } else {
+        given(words[..at], name) is none
+      }
+    }
+
+    invariant every done in words[..at] {
+      (name, rest) = done.cut('=')
+      rest is some(value) and unread.get(name) is some(kept) and kept == value
+    }
+
     (name, rest) = word.cut('=')
     value = rest else fail Refusal.malformed
     if not is_name(name) { fail Refusal.malformed }
@@ -81,7 +147,7 @@ fn Fields.new(words: [Text]) -> Fields {
     unread[name] = value
   }
 
-  Fields { unread }
+  Fields { unread, words: proof_only(words) }
 }
 
 fn Fields.optional<T: Owned>(edit self, name: Str, parse: fn(Str) -> T?) -> T? {
@@ -94,6 +160,16 @@ fn Fields.required<T: Owned>(edit self, name: Str, parse: fn(Str) -> T?) -> T {
 }
 
 fn Fields.roof(edit self) -> Roof {
+  proved require every name: Text {
+    if is_roof_field(name) { @has_left(name) }
+  }
+
+  claim if succeeds { describe_roof(@words, result) }
+  claim @words == old @words
+  claim every name: Text {
+    is_roof_field(name) or @unread.get(name) == (old @unread).get(name)
+  }
+
   Roof {
     shape: @required("shape", value => Shape.from_name(value)),
     length: @required("length", value => Wall.of(try value.to_int())),
@@ -104,6 +180,16 @@ fn Fields.roof(edit self) -> Roof {
 }
 
 fn Fields.stock(edit self) -> Stock {
+  proved require every name: Text {
+    if is_stock_field(name) { @has_left(name) }
+  }
+
+  claim if succeeds { describe_stock(@words, result) }
+  claim @words == old @words
+  claim every name: Text {
+    is_stock_field(name) or @unread.get(name) == (old @unread).get(name)
+  }
+
   profile = @optional("profile", value => Profile.from_name(value)) else Profile.corrugated
   typical = Stock.typical(profile)
   width = @optional("sheet", value => SheetWidth.of(try value.to_int())) else typical.width
@@ -125,6 +211,8 @@ fn Fields.stock(edit self) -> Stock {
 
 // `decimal.read` takes an exponent, and would turn 3e0, a slip for 30, into 3 degrees.
 fn read_pitch(value: Str) -> Pitch? {
+  claim if result is some(pitch) { is_pitch(value, pitch) }
+
   if value.has('e') { none } else { Pitch.of(try decimal.read(value, 1)) }
 }
 

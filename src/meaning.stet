@@ -1,0 +1,70 @@
+// What a request's words mean, as README.md describes them. Only claims use this, and it calls
+// nothing that reads a request.
+import decimal
+import ./roof { Roof }
+import ./stock { Stock }
+
+// The words begin with a verb and an id.
+pub spec fn is_request(words: [[u8]]) -> Bool {
+  words.size >= 2
+    and (words[0].lower_ascii() == "list" or words[0].lower_ascii() == "cuts")
+    and 1 <= words[1].size <= 16
+    and every b in words[1] { b.is_letter() or b.is_digit() }
+}
+
+spec fn name_of(word: [u8]) -> [u8] { word.cut('=').0 }
+
+// The value in the last `name=value` that has this name.
+pub spec fn given(words: [Text], name: [u8]) -> [u8]? {
+  last = words.last() else return none
+  if name_of(last) == name { last.bytes.cut('=').1 } else { given(words[..words.size - 1], name) }
+}
+
+// It's none if the field isn't a number, or if it's missing and has no default.
+pub spec fn number(words: [Text], name: [u8], default: Int?) -> Int? {
+  if given(words, name) is some(value) { parsed_int(value) } else { default }
+}
+
+pub spec fn is_pitch(value: [u8], tenths: Int) -> Bool {
+  not value.has('e') and decimal.read(value, 1) == tenths
+}
+
+pub spec fn describe_roof(words: [Text], roof: Roof) -> Bool {
+  given(words, "shape") == roof.shape.name.bytes
+    and number(words, "length", none) == roof.length
+    and number(words, "width", none) == roof.width
+    and number(words, "overhang", none) == roof.overhang
+    and given(words, "pitch") is some(value)
+    and is_pitch(value, roof.pitch)
+}
+
+pub spec fn describe_stock(words: [Text], stock: Stock) -> Bool {
+  is_box = stock.profile == :box
+  (given(words, "profile") else "corrugated".bytes) == stock.profile.name.bytes
+    and number(words, "sheet", if is_box { 1070 } else { 870 }) == stock.width
+    and number(words, "rib", if is_box { 250 } else { 76 }) == stock.rib
+    and number(words, "sidelap", if is_box { 60 } else { 100 }) == stock.side_lap
+    and (given(words, "turn") else yes_or_no(not is_box)) == yes_or_no(stock.can_turn)
+    and number(words, "endlap", 150) == stock.end_lap
+    and number(words, "truck", 6000) == stock.truck
+    and number(words, "cap", 2000) == stock.cap
+}
+
+spec fn yes_or_no(is_yes: Bool) -> [u8] {
+  if is_yes { "yes".bytes } else { "no".bytes }
+}
+
+pub spec fn is_roof_field(name: [u8]) -> Bool {
+  name == "shape" or name == "length" or name == "width" or name == "pitch" or name == "overhang"
+}
+
+pub spec fn is_stock_field(name: [u8]) -> Bool {
+  name == "profile"
+    or name == "sheet"
+    or name == "rib"
+    or name == "sidelap"
+    or name == "turn"
+    or name == "endlap"
+    or name == "truck"
+    or name == "cap"
+}
