@@ -70,6 +70,18 @@ test "a list that's too long for any datagram is grouped until it just fits" {
   expect 1190 < text.size <= 1200 and text.contains("\ngrouped +")
 }
 
+test "each refusal is worded as README.md says" {
+  (extra, reason) = each(
+    ("truck=4m", "invalid truck"),
+    ("pitch=30", "repeated pitch"),
+    ("truk=4000", "unknown truk"),
+    ("4000", "malformed"),
+    ("rib=800", "no-cover"),
+  )
+
+  expect ask("LIST a shape=hip {house} {extra}") == "ERR a {reason}\n"
+}
+
 test "a request that's too short even for its refusal is told to pad" {
   expect ask("LIST a") == "ERR a pad\n"
   expect ask("LIST a ") == "ERR a missing shape\n"

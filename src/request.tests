@@ -26,6 +26,32 @@ test "a measurement is never guessed" {
     and invalid == name
 }
 
+test "each field takes both ends of its range in README.md, and nothing just outside it" {
+  (name, under, least, most, over) = each(
+    ("length", "499", "500", "100000", "100001"),
+    ("width", "499", "500", "100000", "100001"),
+    ("pitch", "-0.1", "0", "75", "75.1"),
+    ("overhang", "-1", "0", "3000", "3001"),
+    ("truck", "999", "1000", "30000", "30001"),
+    ("sheet", "299", "300", "2000", "2001"),
+    ("sidelap", "0", "1", "500", "501"),
+    ("endlap", "0", "1", "500", "501"),
+    ("cap", "999", "1000", "30000", "30001"),
+  )
+
+  others = house.words().filter(word => not word.starts_with("{name}=")).join(" ")
+  expect read_fields("{others} {name}={each(least, most)}") succeeds
+  expect read_fields("{others} {name}={each(under, over)}") fails :invalid(invalid)
+    and invalid == name
+}
+
+test "the widest rib that's in range leaves no room for a lap" {
+  widest = "{house} sheet=2000 sidelap=1"
+  expect read_fields("{widest} rib={each(1, 1999)}") succeeds
+  expect read_fields("{widest} rib=2000") fails :no_cover
+  expect read_fields("{widest} rib=2001") fails :invalid("rib")
+}
+
 test "a stray e in a pitch isn't read as an exponent" {
   expect read_fields(
     house.replace("22.5", each("3e0", "3E0", "2e1", "22.5e0", "300e-1"))
