@@ -9,6 +9,7 @@ pub fn page(id: Str, sheets: [Sheet], first: Int, room: Int) -> Text {
   require 1 <= first <= sheets.size
 
   claim is_page(result, id, sheets, first)
+  claim result.size <= max(room, 400 + id.size)
 
   var last = first, lines = sheet_line(sheets[first - 1])
   for at, sheet in sheets[first..] {

@@ -28,6 +28,13 @@ pub fn answer(datagram: [u8]) -> Text? uses nothing {
     text == full or (full.size > room and is_refusal(text, envelope.id, "pad"))
   }
 
+  // Padding is always enough, whatever the roof.
+  claim if request.open(datagram) is some(envelope)
+      and envelope.read() succeeds
+      and datagram.size >= 400 {
+    result == respond(envelope, 1200)
+  }
+
   envelope = try request.open(datagram)
   room = min(max_reply_size, max_amplification * datagram.size)
   text = respond(envelope, room)
@@ -57,6 +64,7 @@ fn respond(envelope: Envelope, room: Int) -> Text {
   }
 
   claim if envelope.read() fails refusal { is_refusal(result, envelope.id, refusal.words()) }
+  claim if envelope.read() succeeds { result.size <= max(room, 400 + envelope.id.size) }
 
   id = envelope.id
   asked = envelope.read() catch refusal { return refusal_text(id, refusal.words()) }
@@ -75,6 +83,14 @@ fn respond(envelope: Envelope, room: Int) -> Text {
 // Groups no more than it has to.
 fn lots_that_fit(id: Str, roof_plan: Plan, room: Int) -> List<Lot> {
   claim is_order_for(roof_plan, result)
+  claim result.size <= 1 or list_text(id, roof_plan, result).size <= room
+
+  // Nobody buys extra steel if the exact list would have fitted.
+  claim if order.tally(roof_plan.sheets) returns ungrouped
+      and list_text(id, roof_plan, ungrouped) returns text
+      and text.size <= room {
+    result == ungrouped
+  }
 
   exact = order.tally(roof_plan.sheets)
   var lots = order.group(exact, max(room / min_lot_size, 1))
@@ -90,7 +106,10 @@ fn list_text(id: Str, roof_plan: Plan, lots: [Lot]) -> Text {
 
   claim spelled_list(id, roof_plan, lots).is_prefix_of(result)
   claim is_list(result, id, roof_plan)
+  claim result.size >= min_lot_size * lots.size
+  claim if lots.size <= 1 { result.size <= 400 + id.size }
 
+  proof joined_size(lots.map(lot => spelled_lot(lot)))
   stock = roof_plan.stock
   length = order.total_length(lots)
   roof = square_meters(roof_plan.roof_area())
@@ -110,12 +129,21 @@ fn list_text(id: Str, roof_plan: Plan, lots: [Lot]) -> Text {
 }
 
 fn lot_text(lot: Lot) -> Text {
-  claim result == spelled_lot(lot)
+  claim result == spelled_lot(lot) and 3 <= result.size <= 41
 
   "{lot.count}x{lot.length}"
 }
 
 // To the nearest tenth.
 fn square_meters(square_millimeters: Int) -> Text {
+  claim result.size <= 50
+
   decimal.text((square_millimeters + 50_000) / 100_000, 1)
+}
+
+// Each lot takes at least three bytes, and a space parts it from the next.
+proof fn joined_size(words: [[u8]]) {
+  require every word in words { word.size >= 3 }
+
+  claim words.join(" ").size >= min_lot_size * words.size - 1
 }
