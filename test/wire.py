@@ -11,18 +11,30 @@ Piece = namedtuple("Piece", "face x y length left right")
 Face = namedtuple("Face", "width height inset")
 TOLERANCE = 1e-6  # for this script's floats, in millimeters
 
+# These are README.md's.
+DEFAULTS = {"profile": "corrugated", "truck": 6000, "endlap": 150, "cap": 2000}
+PROFILES = {
+    "corrugated": {"sheet": 870, "rib": 76, "sidelap": 100, "turn": "yes"},
+    "box": {"sheet": 1070, "rib": 250, "sidelap": 60, "turn": "no"},
+}
+
 client = socket.socket(socket.AF_INET, socket.SOCK_DGRAM)
 client.settimeout(30)
 
 
-def ask(verb, roof, size):
-    """Returns the reply's lines after the first, each as a list of words."""
-    fields = " ".join(f"{name}={value}" for name, value in roof.items())
+def send(verb, asked, size):
+    fields = " ".join(f"{name}={value}" for name, value in asked.items())
     request = f"{verb} t {fields}".ljust(size).encode()
     client.send(request)
     reply = client.recv(65536)
     assert len(reply) <= min(1200, 3 * len(request)), request
-    assert reply.startswith(b"OK t\n"), (request, reply)
+    return reply
+
+
+def ask(verb, asked, size):
+    """Returns the reply's lines after the first, each as a list of words."""
+    reply = send(verb, asked, size)
+    assert reply.startswith(b"OK t\n"), reply
     return [line.split() for line in reply.decode().splitlines()[1:]]
 
 
@@ -31,11 +43,11 @@ def read_piece(face, place, length, cut=None):
     return Piece(face, *map(int, (*place.split(","), length, left, right)))
 
 
-def read_sheets(roof):
+def read_sheets(asked):
     """Returns each sheet's length and pieces, from every page of CUTS."""
     sheets = []
     while True:
-        (_, shown, _, count), *lines = ask("CUTS", {**roof, "from": len(sheets) + 1}, 400)
+        (_, shown, _, count), *lines = ask("CUTS", {**asked, "from": len(sheets) + 1}, 400)
         assert shown == f"{len(sheets) + 1}-{len(sheets) + len(lines)}"
         for length, *words in lines:
             parts = " ".join(words).split(" + ")
@@ -59,6 +71,22 @@ def measure(roof):
     side, end = Face(along, slope, run), Face(across, slope, run)
     ridges = [math.hypot(run, run, rise)] * 4 + [along - across]
     return {"front": side, "back": side, "left": end, "right": end}, ridges
+
+
+def count_to_span(span, size, lap):
+    return max(math.ceil((span - TOLERANCE - lap) / (size - lap)), 1)
+
+
+def cover_of(roof):
+    return (roof["sheet"] - roof["sidelap"]) // roof["rib"] * roof["rib"]
+
+
+def columns_on(roof, face):
+    return count_to_span(face.width, roof["sheet"], roof["sheet"] - cover_of(roof))
+
+
+def courses_on(roof, face):
+    return count_to_span(face.height, roof["truck"], roof["endlap"])
 
 
 def top_of(face, x):
@@ -89,9 +117,27 @@ def check_cover(roof, face, pieces):
             assert reach >= top
 
 
+def check_nothing_spare(roof, face, pieces):
+    """A list with extra or overlong sheets would cover the roof too."""
+    starts = [column * cover_of(roof) for column in range(columns_on(roof, face))]
+    assert sorted({piece.x for piece in pieces}) == starts
+    for start in starts:
+        column = sorted(piece for piece in pieces if piece.x == start)
+        assert len(column) <= courses_on(roof, face) and column[0].y == 0
+        for lower, upper in zip(column, column[1:]):
+            assert lower.y + lower.length - upper.y == roof["endlap"]
+
+        # The slope and the hip are each rounded up by under a millimeter. The hip may also be moved
+        # half a millimeter along the eave, which at 75 degrees is under two up the slope.
+        highest = top_of(face, min(max(face.width / 2, start), start + roof["sheet"]))
+        assert column[-1].y + column[-1].length < highest + 4
+
+
 def check_cutting(roof, length, pieces):
     assert max(piece.length for piece in pieces) <= length <= roof["truck"]
-    if len(pieces) > 1:
+    if len(pieces) == 1:
+        assert length == pieces[0].length
+    else:
         piece, offcut = pieces
         width = roof["sheet"]
         assert roof["turn"] == "yes" and length < piece.length + offcut.length
@@ -107,37 +153,72 @@ def laid_area(roof, face, piece):
     return strip * sum(min(max(top - piece.y, 0), piece.length) for top in tops)
 
 
-def check_list(roof, size, needed, ridges, laid):
-    """Returns whether the lengths were grouped."""
-    lines = {name: words for name, *words in ask("LIST", roof, size)}
+def check_ridge(roof, ridges, listed):
+    if not ridges:
+        assert listed == "none"
+        return
+    count, cap = map(int, listed.split("x"))
+    assert cap == min(roof["cap"], roof["truck"])
+
+    # A hip and the slope under it are each rounded up by under a millimeter. A ridge is exact.
+    hips = 4 if roof["shape"] == "hip" else 0
+    rounded = [run + 2 for run in ridges[:hips]] + ridges[hips:]
+    least, most = (
+        sum(count_to_span(run, cap, roof["endlap"]) for run in runs if run)
+        for runs in (ridges, rounded)
+    )
+    assert least <= count <= most
+
+
+def check_list(roof, lines, needed, laid):
+    faces, ridges = measure(roof)
+    assert lines["profile"] == [roof["profile"], f"sheet={roof['sheet']}", f"cover={cover_of(roof)}"]
+    check_ridge(roof, ridges, *lines["ridge"])
+
     lots = [tuple(map(int, lot.split("x"))) for lot in lines["sheets"]]
     ordered = sorted(length for count, length in lots for _ in range(count))
     assert len(ordered) == len(needed) and ordered[-1] <= roof["truck"]
-    assert all(given >= wanted for given, wanted in zip(ordered, needed))
+    assert {length for _, length in lots} <= set(needed)
+    assert ordered == [min(length for _, length in lots if length >= wanted) for wanted in needed]
     assert int(lines.get("grouped", [0])[0]) == sum(ordered) - sum(needed)
 
-    count, cap = map(int, lines["ridge"][0].split("x")) if ridges else (0, 1000)
-    lap = roof["endlap"]
-    assert cap <= roof["truck"]
-    assert count >= sum(max(math.ceil((run - lap) / (cap - lap)), 1) for run in ridges if run)
+    # An area is given to a tenth, and the server rounds each face up by as much as a millimeter.
+    area = sum((face.width - face.inset) * face.height for face in faces.values())
+    rounding = sum(face.width + face.height for face in faces.values())
+    m2 = {name: float(value) for name, value in (word.split("=") for word in lines["m2"])}
+    bought = sum(ordered) * roof["sheet"]
+    assert -50_001 <= m2["roof"] * 1e6 - area <= 50_001 + rounding
+    assert abs(m2["bought"] * 1e6 - bought) <= 50_001
+    assert abs(m2["waste"] - (bought - laid) / 1e6) <= 0.06 + laid / 1e9
 
-    # The server rounds each face up by as much as a millimeter.
-    waste = float(lines["m2"][2].removeprefix("waste="))
-    assert abs(waste - (sum(ordered) * roof["sheet"] - laid) / 1e6) <= 0.06 + laid / 1e9
-    return "grouped" in lines
 
+def check_roof(asked):
+    """Returns how it was answered."""
+    roof = {**DEFAULTS, **asked}
+    roof = {**PROFILES[roof["profile"]], **roof}
+    if roof["rib"] + roof["sidelap"] > roof["sheet"]:
+        assert send("LIST", asked, 0) == b"ERR t no-cover\n"
+        return "no-cover"
 
-def check_roof(roof):
-    faces, ridges = measure(roof)
-    sheets = read_sheets(roof)
+    faces, _ = measure(roof)
+    if sum(columns_on(roof, face) * courses_on(roof, face) for face in faces.values()) > 10_000:
+        assert send("LIST", asked, 0) == b"ERR t too-many-sheets\n"
+        return "too-many-sheets"
+
+    sheets = read_sheets(asked)
     pieces = [piece for _, cut in sheets for piece in cut]
     for name, face in faces.items():
-        check_cover(roof, face, [piece for piece in pieces if piece.face == name])
+        on_face = [piece for piece in pieces if piece.face == name]
+        check_cover(roof, face, on_face)
+        check_nothing_spare(roof, face, on_face)
     for length, cut in sheets:
         check_cutting(roof, length, cut)
     needed = sorted(length for length, _ in sheets)
     laid = sum(laid_area(roof, faces[piece.face], piece) for piece in pieces)
-    return any([check_list(roof, size, needed, ridges, laid) for size in (0, 400)])
+    lists = [{name: words for name, *words in ask("LIST", asked, size)} for size in (0, 400)]
+    for lines in lists:
+        check_list(roof, lines, needed, laid)
+    return "grouped" if any("grouped" in lines for lines in lists) else "exact"
 
 
 def random_roof(rng):
@@ -158,15 +239,50 @@ def random_roof(rng):
     }
 
 
+def any_roof(rng):
+    """Draws from each field's whole range, and leaves about half of the optional ones out."""
+
+    def draw(least, usual, most):
+        usually = [rng.randint(least, usual) for _ in range(5)]
+        return rng.choice([least, most, rng.randint(least, most), *usually])
+
+    optional = {
+        "profile": rng.choice(list(PROFILES)),
+        "sheet": draw(300, 1200, 2000),
+        "rib": draw(1, 250, 2000),
+        "sidelap": draw(1, 200, 500),
+        "endlap": draw(1, 300, 500),
+        "truck": draw(1000, 8000, 30_000),
+        "cap": draw(1000, 4000, 30_000),
+        "turn": rng.choice(["yes", "no"]),
+    }
+    return {
+        "shape": rng.choice(["mono", "gable", "hip", "hip"]),
+        "length": draw(500, 15_000, 100_000),
+        "width": draw(500, 15_000, 100_000),
+        "pitch": rng.choice([draw(0, 600, 750), rng.randint(600, 750)]) / 10,
+        "overhang": draw(0, 900, 3000),
+        **{name: value for name, value in optional.items() if rng.random() < 0.5},
+    }
+
+
 def check_random_roofs():
     rng = random.Random(1)
-    grouped = 0
-    for roof in (random_roof(rng) for _ in range(300)):
+    outcomes = set()
+    for asked in [draw(rng) for draw in (random_roof, any_roof) for _ in range(300)]:
         try:
-            grouped += check_roof(roof)
+            outcomes.add(check_roof(asked))
         except AssertionError as error:
-            raise AssertionError(roof) from error
-    assert grouped > 0
+            raise AssertionError(asked) from error
+    assert outcomes == {"exact", "grouped", "no-cover", "too-many-sheets"}, outcomes
+
+
+def check_too_long():
+    """A request that was cut at 1,500 bytes and then answered would lose its truck."""
+    house = b"shape=gable length=8000 width=6000 pitch=30 overhang=600"
+    client.send((b"LIST long " + house).ljust(1500) + b" truck=3000")
+    client.send(b"LIST t " + house)
+    assert client.recv(65536).startswith(b"OK t\n")
 
 
 def main():
@@ -176,6 +292,7 @@ def main():
         try:
             assert server.stdout.readline().startswith(b"listening")
             client.connect(("127.0.0.1", port))
+            check_too_long()
             check_random_roofs()
         finally:
             server.terminate()
