@@ -20,6 +20,10 @@ const max_request_size = 1500
 shared port LargeRoofs = Semaphore
 const max_wait_for_turn = 2s
 
+// Each one that waits holds a worker, and a small machine has only 512 of those.
+shared port PlacesInLine = Semaphore
+const max_in_line = 256
+
 data Options is cli.Cli {
   listen: net.Address,  // where requests arrive, over UDP
 }
@@ -40,11 +44,13 @@ fn answer_in_turn(bytes: [u8]) -> Text? {
   claim if result is some(text) { reply.answer(bytes) == text }
 
   if not reply.is_for_large_roof(bytes) { return reply.answer(bytes) }
-  semaphore.with_permit(
-    LargeRoofs,
-    max_wait_for_turn,
-    () => serving.yielding(() => reply.answer(bytes)),
-  ) catch _ {
+  semaphore.with_permit(PlacesInLine, 0s, () => {
+    semaphore.with_permit(
+      LargeRoofs,
+      max_wait_for_turn,
+      () => serving.yielding(() => reply.answer(bytes)),
+    )
+  }) catch _ {
     none
   }
 }
@@ -74,7 +80,7 @@ fn handle_datagram(socket: net.Socket, datagram: Datagram) {
 
 // Returns true if it was canceled, and false if the socket failed.
 fn serve(socket: net.Socket) -> Bool {
-  with LargeRoofs = Semaphore.new(1) {
+  with LargeRoofs = Semaphore.new(1), PlacesInLine = Semaphore.new(max_in_line) {
     tasks.workers<Datagram>(
       limits: tasks.request_limits,
       () => next_datagram(socket),

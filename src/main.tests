@@ -4,6 +4,7 @@ import server/scenarios { checkpoint, send_sigterm, udp_connect_to, write_bytes 
 with scenarios
 
 const gable = "shape=gable length=8000 width=6000 pitch=30 overhang=600"
+const store = "shape=gable length=60000 width=40000 pitch=20 overhang=600 truck=3000"
 
 fn with_server(scenario: fn()) {
   scenarios.run(main, settings: ["--listen", "127.0.0.1:8090"], scenario)
@@ -34,13 +35,24 @@ test "dealers who ask at once each get their own answer" {
 
 test "large roofs that arrive at once take turns, and all are answered" {
   with_server(() => {
-    store = "shape=gable length=60000 width=40000 pitch=20 overhang=600 truck=3000"
     requests = List.filled_by(3, i => "LIST d{i} {store}")
     expect reply.is_for_large_roof(requests[0]) and not reply.is_for_large_roof("LIST a {gable}")
 
     replies = simulate(only: [], () => tasks.map_index(3, i => send("dealer-{i}", requests[i])))
     for i, request in requests { expect replies[i] == reply.answer(request) }
   })
+}
+
+// Work takes no time in a test, so a turn that never comes stands in for a busy server.
+test "a large roof waits two seconds at most, and only if there's room in line"
+    with LargeRoofs = Semaphore.new(0), PlacesInLine = Semaphore.new(2) {
+  start = Clock.monotonic()
+  outcomes = tasks.map([store, store, store, gable], roof => {
+    is_answered = answer_in_turn("LIST a {roof}") is not none
+    (is_answered, (Clock.monotonic() - start).seconds())
+  })
+
+  expect outcomes == [(false, 2), (false, 2), (false, 0), (true, 0)]
 }
 
 test "a datagram that isn't a request, or is too long, gets no reply" {
