@@ -2,7 +2,7 @@
 // a roof or lays pieces out.
 import ./layout { Piece }
 import ./pitch { level, slope_factor }
-import ./roof { Face, Roof, Side }
+import ./roof { Face, Roof, Shape, Side }
 import ./stock { Stock }
 
 // A point on an unfolded face, in millimeters along its eave and up its slope.
@@ -95,5 +95,19 @@ pub spec fn covers_roof(pieces: [Piece], roof: Roof, stock: Stock) -> Bool {
         piece.side == side and is_under(piece, stock, a) and is_under(piece, stock, b)
       }
     }
+  }
+}
+
+// A roof with no points on it would be covered by anything, so this pins down a real one. Its eaves
+// are 9,200 by 7,200 mm, and each slope is 4,156.9 mm.
+pub proof fn a_house_has_its_corners(shape: Shape) {
+  claim {
+    house = Roof { shape, length: 8000, width: 6000, pitch: 300, overhang: 600 }
+    is_on_roof(house, :front, Point { x: 9200, y: 0 })
+      and is_on_roof(house, :front, Point { x: 3600, y: 4156 })
+      and is_on_roof(house, :front, Point { x: 3600, y: 8313 }) == (shape == :mono)
+      and is_on_roof(house, :back, Point { x: 0, y: 4156 }) == (shape == :gable)
+      and is_on_roof(house, :right, Point { x: 3600, y: 4156 }) == (shape == :hip)
+      and not is_on_roof(house, :right, Point { x: 3600, y: 4157 })
   }
 }
