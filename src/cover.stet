@@ -98,6 +98,18 @@ pub spec fn covers_roof(pieces: [Piece], roof: Roof, stock: Stock) -> Bool {
   }
 }
 
+// What covers the faces covers the roof, if no face is too small and no side is left out.
+pub proof fn faces_stand_for_roof(pieces: [Piece], faces: [Face], roof: Roof, stock: Stock) {
+  require every face in faces { is_large_enough(face, roof) and covers(pieces, face, stock) }
+  require every side: Side, point: Point {
+    if is_on_roof(roof, side, point) {
+      any face in faces { face.side == side }
+    }
+  }
+
+  claim covers_roof(pieces, roof, stock)
+}
+
 // A roof with no points on it would be covered by anything, so this pins down a real one. Its eaves
 // are 9,200 by 7,200 mm, and each slope is 4,156.9 mm.
 pub proof fn a_house_has_its_corners(shape: Shape) {

@@ -43,6 +43,9 @@ pub fn Plan.new(roof: Roof, stock: Stock) -> Plan {
   var pieces = List<Piece>()
   for face in faces { pieces.append(layout.lay(face, stock)) }
 
+  // The proof is much slower without this step.
+  proof cover.faces_stand_for_roof(pieces, faces, roof, stock)
+
   sheets = cutting.nest(pieces, stock)
   laid_area = waste.laid_area(faces, pieces, stock)
   ridges = roof.ridges()

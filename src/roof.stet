@@ -112,9 +112,6 @@ proof fn under_hip(face: Face, factor: Int, from_corner: Int, up: Int) {
   require up * level <= from_corner * factor
 
   claim up * face.inset <= from_corner * face.height
-
-  mul_monotonic(up * level, from_corner * factor, face.inset)
-  mul_monotonic(face.inset * factor, face.height * level, from_corner)
 }
 
 // A face is at least as high as the roof's slope, so its side is at least as long as the hip.
@@ -124,6 +121,7 @@ proof fn hip_is_long_enough(hip: Int, span: Int, height: Int, factor: Int) {
 
   claim reaches_up_hip(hip, span, factor)
 
+  // Square both sides of the slope's bound, a factor at a time.
   mul_monotonic(span * factor, 2 * height * level, span * factor)
   mul_monotonic(span * factor, 2 * height * level, 2 * height * level)
 }
