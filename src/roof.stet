@@ -123,5 +123,5 @@ proof fn hip_is_long_enough(hip: Int, span: Int, height: Int, factor: Int) {
 
   // Square both sides of the slope's bound, a factor at a time.
   mul_monotonic(span * factor, 2 * height * level, span * factor)
-  mul_monotonic(span * factor, 2 * height * level, 2 * height * level)
+  mul_monotonic(span * factor, 2 * height * level, 2 * height * level)  // the second factor
 }
