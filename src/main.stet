@@ -13,6 +13,9 @@ import ./reply
 
 claim never uses Udp.reply except [handle_datagram]
 
+// This rules out its other forms, such as `reply_all`, which handle_datagram's claims wouldn't see.
+claim never uses Udp.reply except [Udp.reply]
+
 const max_request_size = 1500
 
 // A large roof can take a tenth of a second and a megabyte. So those take turns, and pause for
