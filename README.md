@@ -29,7 +29,7 @@ A request is one datagram of at most 1,500 bytes. It has `LIST` or `CUTS`, an id
 | `shape` | | `mono`, `gable`, `hip` | required |
 | `length` | the wall that runs along the ridge or a lean-to's eave | 500 to 100000 | required |
 | `width` | the other wall. For `hip`, the two may be either way round | 500 to 100000 | required |
-| `pitch` | in degrees, such as `22.5` | 0 to 75 | required |
+| `pitch` | in degrees, such as `22.5`, to a tenth at most and with no exponent | 0 to 75 | required |
 | `overhang` | measured level, on all four sides | 0 to 3000 | required |
 | `truck` | the longest thing that can be delivered | 1000 to 30000 | 6000 |
 | `profile` | sets the next four defaults | `corrugated`, `box` | `corrugated` |
@@ -70,13 +70,39 @@ A line has the sheet's length, and one or two pieces. If the list was grouped, u
 - The piece after `+` comes from the offcut. Turn that end for end with its paint still up, and measure from the sheet's other square end.
 
 ## What's proved
-- The pieces cover every unfolded face, to the millimeter. Any two points of a face that are within a side lap and an end lap of each other lie under one piece, so no joint overlaps by less than was asked for. Columns are a whole number of ribs apart.
+The proofs run from a datagram's bytes to the text that's sent back. They cover every request on which the server doesn't panic, and a panic sends nothing.
+
+**The request**
+- A request is only accepted if every measurement is there, every word is a known field, and no two words disagree. Each value is used as it was written, and a field that's left out gets the default in the table above.
+- A `LIST` and every page of `CUTS` for the same fields are about the same sheets, planned for that roof and that truck.
+
+**The sheets**
+- The pieces cover the roof that was asked for, overhang included, to the millimeter. Any two points of one side that are within a side lap and an end lap of each other lie under one piece, so no joint overlaps by less than was asked for. Columns are a whole number of ribs apart.
 - Every piece is cut from exactly one sheet. Two pieces that share a sheet don't share any steel when both have their paint up, and no sheet is shared unless its ribs can be turned.
-- The lengths from which a list is written give each of those sheets one that's at least as long. None of them is too long for the truck, and nor is a ridge piece.
-- Grouping keeps the number of sheets, and only rounds a length up to another that was on the list.
-- A request gets at most one reply, which goes to its sender. The compiler checks that its text depends on the request alone. Its size is checked on every call, and it's proved that nothing is sent without that check.
+- The ridge and each hip get enough ridge pieces to span them with their end laps. None is spare, once a hip's length has been rounded up.
+- No sheet or ridge piece is too long for the truck.
+
+**The reply**
+- The `sheets` line lists those sheets and no others, and the `ridge` line lists those ridge pieces. Grouping takes each sheet up to the shortest listed length that's long enough, and every listed length is one that some sheet needs. A list that fits isn't grouped.
+- A page of `CUTS` begins at the sheet that was asked for, and gives the length, pieces and cuts of just the sheets that its heading names.
+- A request that's accepted and is padded to 400 bytes gets its answer, unless it has too many sheets or `from` names no sheet. A shorter one may be told to pad.
+- A request gets at most one reply, which goes to its sender and depends on the request alone. Only a large roof, which has to take its turn, can go without one.
+
+**Where the proofs stop**
+- A slope's length comes from a table with a factor for each pitch, and the proofs take that table as given. A test checks in exact arithmetic that none of the 751 is too small.
+- What a pitch's digits mean is left to the standard library.
+- src/meaning.stet, src/cover.stet, src/ridge.stet and src/protocol.stet define a request, a roof and a reply for the claims. They're only as right as they read.
+
+## What's checked at run time
+A reply's size is checked on every call, against 1,200 bytes and three times its request. It's proved that nothing is sent without that check.
 
 ## What's only tested
-Reading a request, unfolding a roof into faces, counting ridge pieces, the areas, and writing the replies' text are only tested. So is that every request in range gets an answer, and that a flood of large roofs doesn't hold up a house. test/wire.py rebuilds 300 random roofs from the real server's replies, and checks them against geometry of its own.
+- That every valid request is accepted without a panic, that the fields' ranges are those in the table, and which reason a refusal gives.
+- The `m2` and `grouped` lines, and that `cover` is the distance between the columns.
+- That no more pieces are laid than the roof needs, that none is longer than it has to be, and that a hip's length is rounded up by under 2 mm.
+- Counting a roof's columns and courses, which decides `too-many-sheets` and whether it's large.
+- Receiving datagrams, and that a flood of large roofs doesn't hold up a house.
+
+test/wire.py asks the real server about 600 random roofs, drawn from every field's range. It rebuilds each that's answered, and checks it against geometry of its own.
 
 Pairing offcuts and grouping lengths both save steel, but neither promises the least possible.
