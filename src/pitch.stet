@@ -2,8 +2,6 @@
 // Every length that's ordered is worked out from this table in whole numbers, so the proofs don't
 // depend on floats. They take the table as given, and pitch.tests checks every entry exactly.
 
-import arrays
-
 pub type Pitch = Int where 0 <= it <= 750  // in tenths of a degree
 
 // A slope factor of 1.
@@ -11,7 +9,7 @@ pub const level = 1_000_000_000_000
 
 pub type SlopeFactor = Int where level <= it <= 4 * level
 
-const slope_factors: [SlopeFactor; 751] = arrays.filled_by(tenths => rounded_up_secant(tenths))
+const slope_factors: List<SlopeFactor> = List.filled_by(751, tenths => rounded_up_secant(tenths))
 
 // It's never less than the real one.
 pub fn slope_factor(pitch: Pitch) -> SlopeFactor { slope_factors[pitch] }
