@@ -99,7 +99,7 @@ A reply's size is checked on every call, against 1,200 bytes and three times its
 ## What's only tested
 - That every valid request is accepted without a panic, that the fields' ranges are those in the table, and which reason a refusal gives.
 - The `m2` and `grouped` lines, and that `cover` is the distance between the columns.
-- That no more pieces are laid than the roof needs, that none is longer than it has to be, and that a hip's length is rounded up by under 2 mm.
+- That no more pieces are laid than the roof needs, that none is longer than it has to be, and that the ridge pieces are no more than hips 2 mm longer would take.
 - Counting a roof's columns and courses, which decides `too-many-sheets` and whether it's large.
 - Receiving datagrams, and that a flood of large roofs doesn't hold up a house.
 
