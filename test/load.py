@@ -1,6 +1,8 @@
 #!/usr/bin/env python3
 """Runs the largest requests through the real server, alone and then as a flood."""
+import contextlib
 import os
+import signal
 import socket
 import subprocess
 import time
@@ -10,6 +12,19 @@ LARGEST = "shape=hip length=100000 width=100000 pitch=75 overhang=3000 truck=300
 
 # Exactly the most pieces that a roof may have, and all of them angled.
 SLOWEST = "shape=hip length=2799 width=2799 pitch=30 overhang=0 sheet=300 rib=1 sidelap=299"
+
+
+@contextlib.contextmanager
+def running_server(port):
+    command = [os.environ["PROGRAM"], "--listen", f"127.0.0.1:{port}"]
+    with subprocess.Popen(command, stdout=subprocess.PIPE) as server:
+        try:
+            assert server.stdout.readline().startswith(b"listening")
+            yield server
+            server.terminate()
+            assert server.wait(10) == 0
+        finally:
+            server.kill()
 
 
 def connect(port):
@@ -56,19 +71,35 @@ def check_memory(pid):
         assert peak_kb < 200_000, peak_kb
 
 
+def check_overtakes(port, roof, flood):
+    """A roof that arrives behind 100 of `flood` is answered before most of them.
+
+    It counts replies and not seconds, and pauses the server while they're sent, so it doesn't
+    depend on the machine's speed.
+    """
+    with running_server(port) as server:
+        client = connect(port)
+        server.send_signal(signal.SIGSTOP)
+        os.waitpid(server.pid, os.WUNTRACED)
+        for _ in range(100):
+            client.send(f"LIST b {flood}".encode())
+        client.send(f"LIST a {roof}".encode())
+        server.send_signal(signal.SIGCONT)
+
+        ahead = 0
+        while (reply := client.recv(65536)).startswith(b"OK b\n"):
+            ahead += 1
+        assert reply.startswith(b"OK a\n"), reply
+        assert ahead < 50, f"{roof} waited for {ahead} of {flood}"
+
+
 def main():
     port = int(os.environ["PORT"])
-    command = [os.environ["PROGRAM"], "--listen", f"127.0.0.1:{port}"]
-    with subprocess.Popen(command, stdout=subprocess.PIPE) as server:
-        try:
-            assert server.stdout.readline().startswith(b"listening")
-            check_largest(port)
-            check_flood(port)
-            check_memory(server.pid)
-            server.terminate()
-            assert server.wait(10) == 0
-        finally:
-            server.kill()
+    with running_server(port) as server:
+        check_largest(port)
+        check_flood(port)
+        check_memory(server.pid)
+    check_overtakes(port, HOUSE, SLOWEST.replace("2799", "549"))
 
 
 if __name__ == "__main__":
