@@ -93,6 +93,22 @@ def check_overtakes(port, roof, flood):
         assert ahead < 50, f"{roof} waited for {ahead} of {flood}"
 
 
+def pyramid(places):
+    """Each face has one course, and a column every 10 mm. All of its pieces are angled."""
+    wall = 290 + 10 * (places // 4)
+    stock = "sheet=300 rib=10 sidelap=290 truck=30000"
+    return f"shape=hip length={wall} width={wall} pitch=30 overhang=0 {stock}"
+
+
+def check_floods_of_every_size(port):
+    """A roof of up to 200 places never waits behind more, and nor does one of up to 1,000."""
+    floods = [204, 1000, 1004, 10_000, *(int(200 * 1.3**step) for step in range(1, 15))]
+    for most in (200, 1000):
+        for places in floods:
+            if places > most:
+                check_overtakes(port, pyramid(most), pyramid(places))
+
+
 def main():
     port = int(os.environ["PORT"])
     with running_server(port) as server:
@@ -100,6 +116,7 @@ def main():
         check_flood(port)
         check_memory(server.pid)
     check_overtakes(port, HOUSE, SLOWEST.replace("2799", "549"))
+    check_floods_of_every_size(port)
 
 
 if __name__ == "__main__":
