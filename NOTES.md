@@ -23,5 +23,5 @@
 - There's no shortest sheet, so the corner of a hip can call for one of a few hundred millimeters, or less.
 - Each ridge and each hip gets whole ridge pieces of its own. A lean-to gets none, and flashing isn't listed.
 - Grouping stops as soon as the reply fits. Each time, it rounds up the length for which that adds the least steel.
-- Roofs with over 1,000 places for pieces take turns. One that waits more than 2 seconds gets no reply, and nor does one that finds 256 already in line.
+- A roof with up to 200 places for pieces (its columns times its courses) is answered at once. Larger ones take turns, in one line for up to 1,000 places and another for the rest. One that waits more than 2 seconds gets no reply, and nor does one that finds its line full, at 128 and 256 roofs.
 - Anyone who can reach the port may ask, and no request is logged or saved. A datagram that's too long is noted on standard error, at most once an hour.

@@ -86,7 +86,7 @@ The proofs run from a datagram's bytes to the text that's sent back. They cover 
 - The `sheets` line lists those sheets and no others, and the `ridge` line lists those ridge pieces. Grouping takes each sheet up to the shortest listed length that's long enough, and every listed length is one that some sheet needs. A list that fits isn't grouped.
 - A page of `CUTS` begins at the sheet that was asked for, and gives the length, pieces and cuts of just the sheets that its heading names.
 - A request that's accepted and is padded to 400 bytes gets its answer, unless it has too many sheets or `from` names no sheet. A shorter one may be told to pad.
-- A request gets at most one reply, which goes to its sender and depends on the request alone. Only a large roof, which has to take its turn, can go without one.
+- A request gets at most one reply, which goes to its sender and depends on the request alone. Once it's been received, only a roof whose columns times courses come to over 200 can go without one, since those take turns.
 
 **Where the proofs stop**
 - A slope's length comes from a table with a factor for each pitch, and the proofs take that table as given. A test checks in exact arithmetic that none of the 751 is too small.
@@ -100,8 +100,8 @@ A reply's size is checked on every call, against 1,200 bytes and three times its
 - That every valid request is accepted without a panic, that the fields' ranges are those in the table, and which reason a refusal gives.
 - The `m2` and `grouped` lines, and that `cover` is the distance between the columns.
 - That no more pieces are laid than the roof needs, that none is longer than it has to be, and that the ridge pieces are no more than hips 2 mm longer would take.
-- Counting a roof's columns and courses, which decides `too-many-sheets` and whether it's large.
-- Receiving datagrams, and that a flood of large roofs doesn't hold up a house.
+- Counting a roof's columns and courses, which decides `too-many-sheets` and whether it takes turns.
+- Receiving datagrams, that a roof gets its turn, and that a flood of roofs that take turns doesn't hold up a house.
 
 test/wire.py asks the real server about 600 random roofs, drawn from every field's range. It rebuilds each that's answered, and checks it against geometry of its own.
 

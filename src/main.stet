@@ -18,14 +18,23 @@ claim never uses Udp.reply except [Udp.reply]
 
 const max_request_size = 1500
 
-// A large roof can take a tenth of a second and a megabyte. So those take turns, and pause for
-// other requests, or a flood of them would hold up every house and fill the memory.
-shared port LargeRoofs = Semaphore
+// A medium roof can take two milliseconds, and a large one a tenth of a second and a megabyte. So
+// those take turns, or a flood of them would hold up every house and fill the memory. Each size has
+// a line of its own, so that a school doesn't wait behind a flood of warehouses.
+shared port MediumTurn = Semaphore
+shared port LargeTurn = Semaphore
 const max_wait_for_turn = 2s
 
+// A turn begins with a rest, in which the requests that have arrived are read. Without it, a short
+// turn would end before it paused, so no line would form, and houses would wait in the socket
+// behind the flood.
+const rest_before_turn = 1ms
+
 // Each one that waits holds a worker, and a small machine has only 512 of those.
-shared port PlacesInLine = Semaphore
-const max_in_line = 256
+shared port MediumLine = Semaphore
+shared port LargeLine = Semaphore
+const max_in_medium_line = 128
+const max_in_large_line = 256
 
 data Options is cli.Cli {
   listen: net.Address,  // where requests arrive, over UDP
@@ -42,17 +51,25 @@ fn next_datagram(socket: net.Socket) -> tasks.Next<Datagram> {
   }
 }
 
-// A large roof that doesn't get a turn gets no reply, and its client sends it again.
 fn answer_in_turn(bytes: [u8]) -> Text? {
   claim if result is some(text) { reply.answer(bytes) == text }
 
-  if not reply.is_for_large_roof(bytes) { return reply.answer(bytes) }
-  semaphore.with_permit(PlacesInLine, 0s, () => {
-    semaphore.with_permit(
-      LargeRoofs,
-      max_wait_for_turn,
-      () => serving.yielding(() => reply.answer(bytes)),
-    )
+  match reply.workload(bytes) {
+    :small => reply.answer(bytes)
+    :medium => answer_from_line(MediumLine, MediumTurn, bytes)
+    :large => answer_from_line(LargeLine, LargeTurn, bytes)
+  }
+}
+
+// A roof that doesn't get a turn gets no reply, and its client sends it again.
+fn answer_from_line(line: port Semaphore, turn: port Semaphore, bytes: [u8]) -> Text? {
+  claim if result is some(text) { reply.answer(bytes) == text }
+
+  semaphore.with_permit(line, 0s, () => {
+    semaphore.with_permit(turn, max_wait_for_turn, () => {
+      _ = tasks.sleep(rest_before_turn)
+      serving.yielding(() => reply.answer(bytes))
+    })
   }) catch _ {
     none
   }
@@ -69,9 +86,8 @@ fn handle_datagram(socket: net.Socket, datagram: Datagram) {
     reply.answer(datagram.bytes) is some(text) and text == bytes
   }
 
-  // Only a request for a large roof can go unanswered.
-  claim if reply.answer(datagram.bytes) is not none
-      and not reply.is_for_large_roof(datagram.bytes) {
+  // Only a roof that has to take its turn can go unanswered.
+  claim if reply.answer(datagram.bytes) is not none and reply.workload(datagram.bytes) == :small {
     Udp.reply called
   }
 
@@ -83,7 +99,10 @@ fn handle_datagram(socket: net.Socket, datagram: Datagram) {
 
 // Returns true if it was canceled, and false if the socket failed.
 fn serve(socket: net.Socket) -> Bool {
-  with LargeRoofs = Semaphore.new(1), PlacesInLine = Semaphore.new(max_in_line) {
+  with MediumTurn = Semaphore.new(1),
+      MediumLine = Semaphore.new(max_in_medium_line),
+      LargeTurn = Semaphore.new(1),
+      LargeLine = Semaphore.new(max_in_large_line) {
     tasks.workers<Datagram>(
       limits: tasks.request_limits,
       () => next_datagram(socket),

@@ -4,6 +4,7 @@ import server/scenarios { checkpoint, send_sigterm, udp_connect_to, write_bytes 
 with scenarios
 
 const gable = "shape=gable length=8000 width=6000 pitch=30 overhang=600"
+const school = "shape=hip length=30000 width=18000 pitch=25 overhang=600"
 const store = "shape=gable length=60000 width=40000 pitch=20 overhang=600 truck=3000"
 
 fn with_server(scenario: fn()) {
@@ -33,26 +34,43 @@ test "dealers who ask at once each get their own answer" {
   })
 }
 
-test "large roofs that arrive at once take turns, and all are answered" {
+test "medium and large roofs that arrive at once take turns, and all are answered" {
   with_server(() => {
-    requests = List.filled_by(3, i => "LIST d{i} {store}")
-    expect reply.is_for_large_roof(requests[0]) and not reply.is_for_large_roof("LIST a {gable}")
+    requests = List.filled_by(6, i => "LIST d{i} {if i % 2 == 0 { school } else { store }}")
+    expect reply.workload(requests[0]) == :medium and reply.workload(requests[1]) == :large
+    expect reply.workload("LIST a {gable}") == :small
 
-    replies = simulate(only: [], () => tasks.map_index(3, i => send("dealer-{i}", requests[i])))
+    replies = simulate(only: [], () => tasks.map_index(6, i => send("dealer-{i}", requests[i])))
     for i, request in requests { expect replies[i] == reply.answer(request) }
   })
 }
 
-// Work takes no time in a test, so a turn that never comes stands in for a busy server.
-test "a large roof waits two seconds at most, and only if there's room in line"
-    with LargeRoofs = Semaphore.new(0), PlacesInLine = Semaphore.new(2) {
+// Asks about all the roofs at once. Returns whether each was answered, and after how many seconds.
+fn outcomes_of(roofs: [Str]) -> List<(Bool, Int)> {
   start = Clock.monotonic()
-  outcomes = tasks.map([store, store, store, gable], roof => {
+  tasks.map(roofs, roof => {
     is_answered = answer_in_turn("LIST a {roof}") is not none
     (is_answered, (Clock.monotonic() - start).seconds())
   })
+}
 
-  expect outcomes == [(false, 2), (false, 2), (false, 0), (true, 0)]
+// Work takes no time in a test, so a turn that never comes stands in for a busy server.
+test "a large roof waits two seconds at most, only if there's room in line, and holds up no other"
+    with LargeTurn = Semaphore.new(0),
+      LargeLine = Semaphore.new(2),
+      MediumTurn = Semaphore.new(1),
+      MediumLine = Semaphore.new(2) {
+  expect outcomes_of([store, store, store, school, gable])
+    == [(false, 2), (false, 2), (false, 0), (true, 0), (true, 0)]
+}
+
+test "a medium roof does the same, in a line of its own"
+    with LargeTurn = Semaphore.new(1),
+      LargeLine = Semaphore.new(2),
+      MediumTurn = Semaphore.new(0),
+      MediumLine = Semaphore.new(2) {
+  expect outcomes_of([school, school, school, store, gable])
+    == [(false, 2), (false, 2), (false, 0), (true, 0), (true, 0)]
 }
 
 test "a datagram that isn't a request, or is too long, gets no reply" {

@@ -12,7 +12,6 @@ const max_reply_size = 1200
 // The sender's address may be forged, so a reply mustn't be much larger than its request.
 const max_amplification = 3
 
-const max_small_places = 1_000
 const min_lot_size = " 1x1".size
 
 // Returns none if the datagram should get no reply. It uses no port, so a request that's sent again
@@ -43,11 +42,25 @@ pub fn answer(datagram: [u8]) -> Text? uses nothing {
   fitted
 }
 
-// A roof that isn't large is answered in a few milliseconds at most.
-pub fn is_for_large_roof(datagram: [u8]) -> Bool {
-  envelope = request.open(datagram) else return false
-  asked = envelope.read() catch _ { return false }
-  plan.places(asked.roof, asked.stock) > max_small_places
+pub type Workload = small | medium | large
+
+// How much work a datagram's answer may take. A small one takes about a tenth of a millisecond.
+pub fn workload(datagram: [u8]) -> Workload {
+  claim if result != :small {
+    request.open(datagram) is some(envelope)
+      and envelope.read() returns asked
+      and plan.places(asked.roof, asked.stock) > 200
+  }
+
+  envelope = request.open(datagram) else return :small
+  asked = envelope.read() catch _ { return :small }
+  workload_of(plan.places(asked.roof, asked.stock))
+}
+
+table workload_of(places: Int) -> Workload {
+  ..=200   => :small
+  ..=1_000 => :medium
+  else     => :large
 }
 
 fn refusal_text(id: Str, reason: Str) -> Text { "ERR {id} {reason}\n" }
