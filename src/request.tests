@@ -58,6 +58,10 @@ test "a stray e in a pitch isn't read as an exponent" {
   ) fails :invalid("pitch")
 }
 
+test "a stray point before a pitch doesn't make it less than a degree" {
+  expect read_fields(house.replace("22.5", each(".30", ".5", "+.30"))) fails :invalid("pitch")
+}
+
 test "a wall in meters is refused" {
   expect read_fields(house.replace("8000", "8")) fails :invalid("length")
 }
