@@ -62,6 +62,24 @@ test "a stray point before a pitch doesn't make it less than a degree" {
   expect read_fields(house.replace("22.5", each(".30", ".5", "+.30"))) fails :invalid("pitch")
 }
 
+// A stray digit makes another good number, and so does a point between a pitch's digits. Nothing
+// could tell those from what was meant.
+test "one stray key never changes a request without warning" {
+  pitch = each("0", "0.5", "5", "10", "22.5", "30", "75")
+  stock = "sheet=900 rib=100 sidelap=80 endlap=250 truck=4000 cap=1800"
+  fields = "{house.replace("22.5", pitch)} {stock}"
+  meant = read_fields(fields)
+  for at in 1..=fields.size {
+    is_inside_pitch = fields[..at].last_bytes(7).starts_with("pitch=") and pitch.size == 2
+    for key in u8(0)..128 {
+      if key.is_digit() or (key == '.' and is_inside_pitch) { continue }
+      typed = "{fields[..at]}{Char(key)}{fields[at..]}"
+      asked = read_fields(typed) catch _ { continue }
+      expect (typed, asked) == (typed, meant)
+    }
+  }
+}
+
 test "a wall in meters is refused" {
   expect read_fields(house.replace("8000", "8")) fails :invalid("length")
 }
