@@ -29,7 +29,7 @@ A request is one datagram of at most 1,500 bytes. It has `LIST` or `CUTS`, an id
 | `shape` | | `mono`, `gable`, `hip` | required |
 | `length` | the wall that runs along the ridge or a lean-to's eave | 500 to 100000 | required |
 | `width` | the other wall. For `hip`, the two may be either way round | 500 to 100000 | required |
-| `pitch` | in degrees, such as `22.5`, to a tenth at most and with no exponent | 0 to 75 | required |
+| `pitch` | in degrees, such as `22.5`, to a tenth at most, with a digit before any point and no exponent | 0 to 75 | required |
 | `overhang` | measured level, on all four sides | 0 to 3000 | required |
 | `truck` | the longest thing that can be delivered | 1000 to 30000 | 6000 |
 | `profile` | sets the next four defaults | `corrugated`, `box` | `corrugated` |

@@ -26,7 +26,9 @@ pub spec fn number(words: [Text], name: [u8], default: Int?) -> Int? {
 }
 
 pub spec fn is_pitch(value: [u8], tenths: Int) -> Bool {
-  not value.has('e') and decimal.read(value, 1) == tenths
+  not value.has('e')
+    and parsed_int(value.cut('.').0) is not none
+    and decimal.read(value, 1) == tenths
 }
 
 pub spec fn describe_roof(words: [Text], roof: Roof) -> Bool {

@@ -209,11 +209,14 @@ fn Fields.stock(edit self) -> Stock {
   }
 }
 
-// `decimal.read` takes an exponent, and would turn 3e0, a slip for 30, into 3 degrees.
+// `decimal.read` takes an exponent or a leading point. So it would turn 3e0 and .30, which are
+// slips for 30, into 3 degrees and 0.3.
 fn read_pitch(value: Str) -> Pitch? {
   claim if result is some(pitch) { is_pitch(value, pitch) }
 
-  if value.has('e') { none } else { Pitch.of(try decimal.read(value, 1)) }
+  (degrees, _) = value.cut('.')
+  if value.has('e') or degrees.to_int() is none { return none }
+  Pitch.of(try decimal.read(value, 1))
 }
 
 table yes_or_no(word: Str) -> Bool? {
