@@ -77,7 +77,7 @@ The proofs run from a datagram's bytes to the text that's sent back. They cover 
 - A `LIST` and every page of `CUTS` for the same fields are about the same sheets, planned for that roof and that truck.
 
 **The sheets**
-- The pieces cover the roof that was asked for, overhang included, to the millimeter. Any two points of one side that are within a side lap and an end lap of each other lie under one piece, so no joint overlaps by less than was asked for. Columns are a whole number of ribs apart.
+- The pieces cover the roof that was asked for, overhang included, to the millimeter. No joint overlaps by less than the side lap or end lap that was asked for. Columns are a whole number of ribs apart.
 - Every piece is cut from exactly one sheet. Two pieces that share a sheet don't share any steel when both have their paint up, and no sheet is shared unless its ribs can be turned.
 - The ridge and each hip get enough ridge pieces to span them with their end laps. None is spare, once a hip's length has been rounded up.
 - No sheet or ridge piece is too long for the truck.

@@ -27,12 +27,15 @@ pub spec fn is_under(piece: Piece, stock: Stock, point: Point) -> Bool {
   has_steel(piece, stock, point.x - piece.x, point.y - piece.y)
 }
 
-// Two points of a face that are at most a side lap apart along it, and an end lap apart up it.
+// At most a side lap and 1 mm apart along the eave, and an end lap and 1 mm apart up the slope.
+// Points are whole millimeters, so the two that lie just outside a joint are its overlap and 2 mm
+// apart. It takes the extra millimeter to catch a joint that's only 1 mm short.
+spec fn are_near(stock: Stock, a: Point, b: Point) -> Bool {
+  (a.x - b.x).abs() <= stock.side_lap + 1 and (a.y - b.y).abs() <= stock.end_lap + 1
+}
+
 pub spec fn are_within_a_lap(face: Face, stock: Stock, a: Point, b: Point) -> Bool {
-  is_on(face, a)
-    and is_on(face, b)
-    and -stock.side_lap <= a.x - b.x <= stock.side_lap
-    and -stock.end_lap <= a.y - b.y <= stock.end_lap
+  is_on(face, a) and is_on(face, b) and are_near(stock, a, b)
 }
 
 pub spec fn share_a_piece(pieces: [Piece], face: Face, stock: Stock, a: Point, b: Point) -> Bool {
@@ -87,10 +90,7 @@ pub spec fn is_large_enough(face: Face, roof: Roof) -> Bool {
 // As `covers`, but for the whole roof that was asked for, however it was unfolded.
 pub spec fn covers_roof(pieces: [Piece], roof: Roof, stock: Stock) -> Bool {
   every side: Side, a: Point, b: Point {
-    if is_on_roof(roof, side, a)
-        and is_on_roof(roof, side, b)
-        and -stock.side_lap <= a.x - b.x <= stock.side_lap
-        and -stock.end_lap <= a.y - b.y <= stock.end_lap {
+    if is_on_roof(roof, side, a) and is_on_roof(roof, side, b) and are_near(stock, a, b) {
       any piece in pieces {
         piece.side == side and is_under(piece, stock, a) and is_under(piece, stock, b)
       }
