@@ -82,6 +82,38 @@ test "each refusal is worded as README.md says" {
   expect ask("LIST a shape=hip {house} {extra}") == "ERR a {reason}\n"
 }
 
+// These are padded, as README.md advises.
+const bare_gable = "shape=gable length=8000 width=6000 pitch=30".pad_end(400)
+const mono = "shape=mono length=8000 width=7000 pitch=10 overhang=600".pad_end(400)
+
+test "an overhang in feet or centimeters is refused" {
+  expect ask("{each("LIST", "CUTS")} a {bare_gable} overhang={each("1", "2", "60", "060", "99")}")
+    == "ERR a invalid overhang\n"
+}
+
+test "a roof may have no overhang, or one of 100 mm" {
+  expect line_of("LIST a {bare_gable} overhang=0", "sheets") == "sheets 22x3465"
+  expect line_of("LIST a {bare_gable} overhang=100", "sheets") == "sheets 22x3580"
+}
+
+test "a lap in centimeters or corrugations is refused" {
+  roof = "{each("LIST", "CUTS")} a {mono} {each("", "profile=box")}"
+  expect ask("{roof} endlap={each(15, 49)}") == "ERR a invalid endlap\n"
+  expect ask("{roof} sidelap={each(2, 19)}") == "ERR a invalid sidelap\n"
+}
+
+test "the smallest laps are used as they're given" {
+  text = "LIST a {mono} endlap=50 sidelap=20"
+  expect line_of(text, "profile") == "profile corrugated sheet=870 cover=836"
+  expect line_of(text, "sheets") == "sheets 11x4189 11x4188"
+}
+
+test "an overhang is refused before a lap, and a side lap before the cover that it leaves" {
+  expect ask("LIST a {bare_gable} overhang=60 endlap=15") == "ERR a invalid overhang\n"
+  expect ask("LIST a {mono} sheet=300 rib=299 sidelap=10") == "ERR a invalid sidelap\n"
+  expect ask("LIST a {mono} sheet=300 rib=299 sidelap=20") == "ERR a no-cover\n"
+}
+
 test "a request that's too short even for its refusal is told to pad" {
   expect ask("LIST a") == "ERR a pad\n"
   expect ask("LIST a ") == "ERR a missing shape\n"
