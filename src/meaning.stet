@@ -52,6 +52,13 @@ pub spec fn describe_stock(words: [Text], stock: Stock) -> Bool {
     and number(words, "cap", 2000) == stock.cap
 }
 
+// No overhang or lap is so small that it must have been meant in some other unit.
+pub spec fn could_be_millimeters(words: [Text]) -> Bool {
+  (if number(words, "overhang", none) is some(overhang) { overhang == 0 or overhang >= 100 })
+    and (if number(words, "endlap", none) is some(lap) { lap >= 50 })
+    and (if number(words, "sidelap", none) is some(lap) { lap >= 20 })
+}
+
 spec fn yes_or_no(is_yes: Bool) -> [u8] {
   if is_yes { "yes".bytes } else { "no".bytes }
 }

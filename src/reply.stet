@@ -1,6 +1,7 @@
 // Works out the reply to a datagram, from that datagram alone.
 import decimal
 import ./cuts
+import ./meaning { could_be_millimeters }
 import ./order { Lot }
 import ./plan { Plan }
 import ./protocol { is_answer, is_list, is_order_for, is_refusal, spelled_list, spelled_lot }
@@ -32,6 +33,11 @@ pub fn answer(datagram: [u8]) -> Text? uses nothing {
       and envelope.read() succeeds
       and datagram.size >= 400 {
     result == respond(envelope, 1200)
+  }
+
+  // Nobody is given sheets for an overhang or a lap that was in feet or centimeters.
+  claim if request.open(datagram) is some(envelope) and not could_be_millimeters(envelope.fields) {
+    result is some(text) and "ERR ".bytes.is_prefix_of(text)
   }
 
   envelope = try request.open(datagram)

@@ -114,6 +114,20 @@ test "an overhang is refused before a lap, and a side lap before the cover that 
   expect ask("LIST a {mono} sheet=300 rib=299 sidelap=20") == "ERR a no-cover\n"
 }
 
+test "every overhang and lap in range gets its answer, and every other is refused by name" {
+  roof = "{each("LIST", "CUTS")} a shape=mono length=500 width=500 pitch=10".pad_end(400)
+  for n in -1..=3001 {
+    for (name, others, is_in_range) in [
+      ("overhang", "", n == 0 or 100 <= n <= 3000),
+      ("endlap", "overhang=0", 50 <= n <= 500),
+      ("sidelap", "overhang=0", 20 <= n <= 500),
+    ] {
+      (heading, _) = ask("{roof} {others} {name}={n}").cut('\n')
+      expect (n, heading) == (n, if is_in_range { "OK a" } else { "ERR a invalid {name}" })
+    }
+  }
+}
+
 test "a request that's too short even for its refusal is told to pad" {
   expect ask("LIST a") == "ERR a pad\n"
   expect ask("LIST a ") == "ERR a missing shape\n"
