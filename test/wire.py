@@ -147,6 +147,8 @@ def check_cutting(roof, length, pieces):
 
 
 def laid_area(roof, face, piece):
+    """Steel that only covers a slope's rounding, up to a whole millimeter, isn't waste."""
+    face = face._replace(height=math.ceil(face.height - TOLERANCE))
     strips = 50
     strip = min(roof["sheet"], face.width - piece.x) / strips
     tops = (top_of(face, piece.x + (i + 0.5) * strip) for i in range(strips))
@@ -277,6 +279,12 @@ def check_random_roofs():
     assert outcomes == {"exact", "grouped", "no-cover", "too-many-sheets"}, outcomes
 
 
+def check_long_thin_roof():
+    """Its slope is rounded up by nearly a millimeter in 378, which shows in its waste."""
+    roof = {"shape": "hip", "length": 500, "width": 12_637, "pitch": 0.9, "overhang": 127}
+    assert check_roof({**roof, "profile": "box", "rib": 39, "turn": "yes"}) == "exact"
+
+
 def check_too_long():
     """A request that was cut at 1,500 bytes and then answered would lose its truck."""
     house = b"shape=gable length=8000 width=6000 pitch=30 overhang=600"
@@ -293,6 +301,7 @@ def main():
             assert server.stdout.readline().startswith(b"listening")
             client.connect(("127.0.0.1", port))
             check_too_long()
+            check_long_thin_roof()
             check_random_roofs()
         finally:
             server.terminate()
