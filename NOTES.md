@@ -9,7 +9,6 @@
 - **Should a sender be limited?** None is, since an address can be forged and many phones may share one. So a flood can crowd out roofs of its own size: about 20 requests a second does it for those over 1,000 places, and 1,000 a second for those over 200. At about 10,000 a second, a flood of small roofs starts to crowd out everyone. The alternative is a limit for each address, in a firewall or here.
 - **Is there a shortest sheet that a mill will cut?** None is assumed. `shape=hip length=7871 width=6000 pitch=15 overhang=600 profile=box` lists two sheets of 74 mm. The alternative is to round those up to the mill's minimum.
 - **Does a cut have a width?** Taken as none, as with shears, so two pieces that share a sheet may meet on one line. A grinder would leave each a millimeter or two short along the hip. The alternative is to add that to each shared sheet.
-- **Should a tiny overhang be refused?** `overhang=1` or `overhang=60` is taken as millimeters, so a dealer who meant a meter or 60 cm gets sheets that are too short. The alternative is to accept only 0, or 100 and up.
 
 ## Rules that must always hold
 1. The sheets that I'm told to buy cover every face of my roof, with at least the overlap that I asked for.
@@ -19,6 +18,7 @@
 5. A reply comes in one datagram, and is never more than three times the size of its request.
 6. If I send a request again, I get the same answer.
 7. A measurement that's missing, mistyped or out of range is refused, and never guessed.
+8. An overhang or a lap that's too small to be millimeters is refused, and never guessed.
 
 ## Other rules
 - Columns start flush with each face's left corner, and every piece is a sheet's full width.

@@ -30,15 +30,17 @@ A request is one datagram of at most 1,500 bytes. It has `LIST` or `CUTS`, an id
 | `length` | the wall that runs along the ridge or a lean-to's eave | 500 to 100000 | required |
 | `width` | the other wall. For `hip`, the two may be either way round | 500 to 100000 | required |
 | `pitch` | in degrees, such as `22.5`, to a tenth at most, with a digit before any point and no exponent | 0 to 75 | required |
-| `overhang` | measured level, on all four sides | 0 to 3000 | required |
+| `overhang` | measured level, on all four sides | 0, or 100 to 3000 | required |
 | `truck` | the longest thing that can be delivered | 1000 to 30000 | 6000 |
 | `profile` | sets the next four defaults | `corrugated`, `box` | `corrugated` |
 | `sheet` | a sheet's full width | 300 to 2000 | 870, or 1070 for `box` |
 | `rib` | from one rib to the next | 1 to 2000 | 76, or 250 |
-| `sidelap` | the least overlap between columns | 1 to 500 | 100, or 60 |
+| `sidelap` | the least overlap between columns | 20 to 500 | 100, or 60 |
 | `turn` | whether the ribs still match when a sheet is turned end for end | `yes`, `no` | `yes`, or `no` |
-| `endlap` | the least overlap up the slope, and between ridge pieces | 1 to 500 | 150 |
+| `endlap` | the least overlap up the slope, and between ridge pieces | 50 to 500 | 150 |
 | `cap` | a ridge piece's length, if the truck can carry it | 1000 to 30000 | 2000 |
+
+**Nothing is converted.** An overhang or a lap that's too small to be millimeters, such as `overhang=2` for feet or `endlap=15` for centimeters, is refused as `invalid`. A slip that stays inside the ranges can't be caught: `overhang=120` meant as centimeters, or `rib=3` meant as inches, gets a list for that many millimeters.
 
 **Pad a request with spaces to 400 bytes,** as `ask` does. A reply is at most 1,200 bytes, and at most three times the size of its request, so that a forged sender can't use the server to flood someone. If a list doesn't fit, similar lengths are rounded up together, and a last line such as `grouped +1870` says how many millimeters that added in all.
 
@@ -74,6 +76,7 @@ The proofs run from a datagram's bytes to the text that's sent back. They cover 
 
 **The request**
 - A request is only accepted if every measurement is there, every word is a known field, and no two words disagree. Each value is used as it was written, and a field that's left out gets the default in the table above.
+- A request with an overhang of 1 to 99, an end lap under 50 or a side lap under 20 is refused.
 - A `LIST` and every page of `CUTS` for the same fields are about the same sheets, planned for that roof and that truck.
 
 **The sheets**

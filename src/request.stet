@@ -5,7 +5,7 @@ import ./meaning {
 }
 import ./pitch { Pitch }
 import ./roof { Overhang, Roof, Shape, Wall }
-import ./stock { Lap, Length, Profile, RibSpacing, SheetWidth, Stock }
+import ./stock { EndLap, Length, Profile, RibSpacing, SheetWidth, SideLap, Stock }
 
 const max_name_size = 16
 
@@ -194,7 +194,7 @@ fn Fields.stock(edit self) -> Stock {
   typical = Stock.typical(profile)
   width = @optional("sheet", value => SheetWidth.of(try value.to_int())) else typical.width
   rib = @optional("rib", value => RibSpacing.of(try value.to_int())) else typical.rib
-  side_lap = @optional("sidelap", value => Lap.of(try value.to_int())) else typical.side_lap
+  side_lap = @optional("sidelap", value => SideLap.of(try value.to_int())) else typical.side_lap
   if rib + side_lap > width { fail Refusal.no_cover }
 
   Stock {
@@ -203,7 +203,7 @@ fn Fields.stock(edit self) -> Stock {
     rib,
     side_lap,
     can_turn: @optional("turn", yes_or_no) else typical.can_turn,
-    end_lap: @optional("endlap", value => Lap.of(try value.to_int())) else typical.end_lap,
+    end_lap: @optional("endlap", value => EndLap.of(try value.to_int())) else typical.end_lap,
     truck: @optional("truck", value => Length.of(try value.to_int())) else typical.truck,
     cap: @optional("cap", value => Length.of(try value.to_int())) else typical.cap,
   }

@@ -31,11 +31,12 @@ test "each field takes both ends of its range in README.md, and nothing just out
     ("length", "499", "500", "100000", "100001"),
     ("width", "499", "500", "100000", "100001"),
     ("pitch", "-0.1", "0", "75", "75.1"),
-    ("overhang", "-1", "0", "3000", "3001"),
+    ("overhang", "-1", "0", "0", "1"),
+    ("overhang", "99", "100", "3000", "3001"),
     ("truck", "999", "1000", "30000", "30001"),
     ("sheet", "299", "300", "2000", "2001"),
-    ("sidelap", "0", "1", "500", "501"),
-    ("endlap", "0", "1", "500", "501"),
+    ("sidelap", "19", "20", "500", "501"),
+    ("endlap", "49", "50", "500", "501"),
     ("cap", "999", "1000", "30000", "30001"),
   )
 
@@ -46,9 +47,9 @@ test "each field takes both ends of its range in README.md, and nothing just out
 }
 
 test "the widest rib that's in range leaves no room for a lap" {
-  widest = "{house} sheet=2000 sidelap=1"
-  expect read_fields("{widest} rib={each(1, 1999)}") succeeds
-  expect read_fields("{widest} rib=2000") fails :no_cover
+  widest = "{house} sheet=2000 sidelap=20"
+  expect read_fields("{widest} rib={each(1, 1980)}") succeeds
+  expect read_fields("{widest} rib={each(1981, 2000)}") fails :no_cover
   expect read_fields("{widest} rib=2001") fails :invalid("rib")
 }
 

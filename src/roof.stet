@@ -5,7 +5,9 @@ import ./ridge { are_ridges_of, reaches_up_hip }
 
 pub type Shape = mono | gable | hip
 pub type Wall = Int where 500 <= it <= 100_000
-pub type Overhang = Int where 0 <= it <= 3_000
+
+// One of 1 to 99 was probably meant as feet or centimeters.
+pub type Overhang = Int where it == 0 or 100 <= it <= 3_000
 
 // The front and back walls are `length` long, except that a hip roof's front is its longer side.
 // The overhang is measured level.

@@ -230,11 +230,11 @@ def random_roof(rng):
         "length": length,
         "width": rng.choice([length, rng.randint(500, 3000), rng.randint(500, 30_000)]),
         "pitch": rng.choice([0, 45, 60, rng.randint(0, 600) / 10, rng.randint(0, 600) / 10]),
-        "overhang": rng.choice([0, rng.randint(0, 3000)]),
+        "overhang": rng.choice([0, rng.randint(100, 3000)]),
         "sheet": rng.randint(700, 2000),
         "rib": rng.randint(1, 250),
-        "sidelap": rng.randint(1, 200),
-        "endlap": rng.randint(1, 500),
+        "sidelap": rng.randint(20, 200),
+        "endlap": rng.randint(50, 500),
         "truck": rng.choice([2000, 6000, rng.randint(2000, 30_000)]),
         "cap": rng.randint(1000, 4000),
         "turn": rng.choice(["yes", "yes", "no"]),
@@ -252,8 +252,8 @@ def any_roof(rng):
         "profile": rng.choice(list(PROFILES)),
         "sheet": draw(300, 1200, 2000),
         "rib": draw(1, 250, 2000),
-        "sidelap": draw(1, 200, 500),
-        "endlap": draw(1, 300, 500),
+        "sidelap": draw(20, 200, 500),
+        "endlap": draw(50, 300, 500),
         "truck": draw(1000, 8000, 30_000),
         "cap": draw(1000, 4000, 30_000),
         "turn": rng.choice(["yes", "no"]),
@@ -263,7 +263,7 @@ def any_roof(rng):
         "length": draw(500, 15_000, 100_000),
         "width": draw(500, 15_000, 100_000),
         "pitch": rng.choice([draw(0, 600, 750), rng.randint(600, 750)]) / 10,
-        "overhang": draw(0, 900, 3000),
+        "overhang": rng.choice([0, *(draw(100, 900, 3000) for _ in range(7))]),
         **{name: value for name, value in optional.items() if rng.random() < 0.5},
     }
 
