@@ -19,6 +19,7 @@
 6. If I send a request again, I get the same answer.
 7. A measurement that's missing, mistyped or out of range is refused, and never guessed.
 8. An overhang or a lap that's too small to be millimeters is refused, and never guessed.
+9. My roof goes unanswered only if its line is full or it has waited 2 seconds, and any answer that I get is the one that an idle server gives.
 
 ## Other rules
 - Columns start flush with each face's left corner, and every piece is a sheet's full width.

@@ -90,10 +90,11 @@ The proofs run from a datagram's bytes to the text that's sent back. They cover 
 - A page of `CUTS` begins at the sheet that was asked for, and gives the length, pieces and cuts of just the sheets that its heading names.
 - A request that's accepted and is padded to 400 bytes gets its answer, unless it has too many sheets or `from` names no sheet. A shorter one may be told to pad.
 - A request gets at most one reply, which goes to its sender and depends on the request alone. Once it's been received, only a roof whose columns times courses come to over 200 can go without one, since those take turns.
+- A roof that takes turns goes unanswered only if it's refused a place in its line, or its wait of 2 seconds for a turn runs out, or the server is told to stop. Any answer that it gets is the one that an idle server gives.
 
 **Where the proofs stop**
 - A slope's length comes from a table with a factor for each pitch, and the proofs take that table as given. A test checks in exact arithmetic that none of the 751 is too small.
-- What a pitch's digits mean is left to the standard library.
+- What a pitch's digits mean is left to the standard library. So is refusing a place only when a line is full, and timing a wait.
 - src/meaning.stet, src/cover.stet, src/ridge.stet and src/protocol.stet define a request, a roof and a reply for the claims. They're only as right as they read.
 
 ## What's checked at run time

@@ -51,8 +51,16 @@ fn next_datagram(socket: net.Socket) -> tasks.Next<Datagram> {
   }
 }
 
+// The roof was refused a place in line, or it had one and waited two seconds for its turn. A
+// shutdown ends either wait in the same way.
+spec fn has_missed_turn() -> Bool {
+  (semaphore.with_permit(timeout: 0s) failed _ and semaphore.with_permit.calls.size == 1)
+    or semaphore.with_permit(timeout: 2s) failed _
+}
+
 fn answer_in_turn(bytes: [u8]) -> Text? {
   claim if result is some(text) { reply.answer(bytes) == text }
+  claim result == reply.answer(bytes) or has_missed_turn()
 
   match reply.workload(bytes) {
     :small => reply.answer(bytes)
@@ -64,6 +72,7 @@ fn answer_in_turn(bytes: [u8]) -> Text? {
 // A roof that doesn't get a turn gets no reply, and its client sends it again.
 fn answer_from_line(line: port Semaphore, turn: port Semaphore, bytes: [u8]) -> Text? {
   claim if result is some(text) { reply.answer(bytes) == text }
+  claim result == reply.answer(bytes) or has_missed_turn()
 
   semaphore.with_permit(line, 0s, () => {
     semaphore.with_permit(turn, max_wait_for_turn, () => {
@@ -90,6 +99,9 @@ fn handle_datagram(socket: net.Socket, datagram: Datagram) {
   claim if reply.answer(datagram.bytes) is not none and reply.workload(datagram.bytes) == :small {
     Udp.reply called
   }
+
+  // Even that one is answered, unless it misses its turn.
+  claim if reply.answer(datagram.bytes) is not none { Udp.reply called or has_missed_turn() }
 
   text = answer_in_turn(datagram.bytes) else return
 

@@ -45,6 +45,27 @@ test "medium and large roofs that arrive at once take turns, and all are answere
   })
 }
 
+test "a school gets the same list however much it's padded" {
+  with_server(() => {
+    list = send("dealer", "LIST a {school}".pad_end(400))
+    expect list.lines().has("ridge 39x2000")
+    expect send("dealer", "LIST a {school}".pad_end(1500)) == list
+  })
+}
+
+test "an idle server answers a roof of any size, with either verb and any padding" {
+  with_server(() => {
+    for roof in [gable, school, store] {
+      for verb in ["LIST", "CUTS"] {
+        for size in [0, 399, 400, 401, 1200, 1499, 1500] {
+          request = "{verb} a {roof}".pad_end(size)
+          expect send("dealer", request) == reply.answer(request)
+        }
+      }
+    }
+  })
+}
+
 // Asks about all the roofs at once. Returns whether each was answered, and after how many seconds.
 fn outcomes_of(roofs: [Str]) -> List<(Bool, Int)> {
   start = Clock.monotonic()
