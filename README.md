@@ -106,7 +106,8 @@ A reply's size is checked on every call, against 1,200 bytes and three times its
 - That no more pieces are laid than the roof needs, that none is longer than it has to be, and that the ridge pieces are no more than hips 2 mm longer would take.
 - That any offcuts are reused, and that grouping stops as soon as a list fits. The proofs would allow a sheet for every piece, and a list that's too long being grouped into one length.
 - Counting a roof's columns and courses, which decides `too-many-sheets` and whether it takes turns.
-- Receiving datagrams, that a roof gets its turn, and that a flood of roofs that take turns doesn't hold up a house.
+- That each size of roof joins its own line, that the lines hold 128 and 256, and that turns come round.
+- Receiving datagrams, and that a flood of roofs that take turns doesn't hold up a house.
 
 test/wire.py asks the real server about 600 random roofs, drawn from every field's range. It rebuilds each that's answered, and checks it against geometry of its own.
 

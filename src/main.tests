@@ -1,5 +1,5 @@
 // These tests run the real main on a simulated network and clock.
-import server/scenarios { checkpoint, send_sigterm, udp_connect_to, write_bytes }
+import server/scenarios { checkpoint, main_host, send_sigterm, udp_connect_to, write_bytes }
 
 with scenarios
 
@@ -66,6 +66,32 @@ test "an idle server answers a roof of any size, with either verb and any paddin
   })
 }
 
+// That many dealers send a LIST for the roof at once. Each has to get what an idle server gives.
+fn replies_to_crowd(dealers: Int, roof: Str) -> List<Text> {
+  // Sending takes time, in which the line would start to move. The socket holds 256 datagrams.
+  main_host().pause(100ms)
+  tasks.map_index(dealers, i => {
+    request = "LIST d{i} {roof}".pad_end(400)
+    text = send("dealer-{i}", request)
+    expect text == reply.answer(request)
+    text
+  })
+}
+
+test "100 dealers who ask about a school at once are all answered, and so are 100 with a store" {
+  (roof, line) = each((school, "ridge 39x2000"), (store, "sheets 1134x2872 162x2869"))
+  with_server(() => {
+    expect replies_to_crowd(100, roof).all(text => text.lines().has(line))
+  })
+}
+
+test "a crowd that just fills its line is answered, and so is the next one" {
+  (dealers, roof) = each((128, school), (256, store))
+  with_server(() => {
+    for _ in 0..2 { _ = replies_to_crowd(dealers, roof) }
+  })
+}
+
 // Asks about all the roofs at once. Returns whether each was answered, and after how many seconds.
 fn outcomes_of(roofs: [Str]) -> List<(Bool, Int)> {
   start = Clock.monotonic()
@@ -92,6 +118,29 @@ test "a medium roof does the same, in a line of its own"
       MediumLine = Semaphore.new(2) {
   expect outcomes_of([school, school, school, store, gable])
     == [(false, 2), (false, 2), (false, 0), (true, 0), (true, 0)]
+}
+
+test "a line is full at 128 medium roofs or 256 large ones"
+    with LargeTurn = Semaphore.new(0),
+      LargeLine = Semaphore.new(max_in_large_line),
+      MediumTurn = Semaphore.new(0),
+      MediumLine = Semaphore.new(max_in_medium_line) {
+  (room, roof) = each((128, school), (256, store))
+  expect outcomes_of(List.filled(room + 1, roof)) == List.filled(room, (false, 2)) + [(false, 0)]
+}
+
+test "a roof whose turn comes just within two seconds is answered"
+    with LargeTurn = Semaphore.new(1),
+      LargeLine = Semaphore.new(1),
+      MediumTurn = Semaphore.new(1),
+      MediumLine = Semaphore.new(1) {
+  (_, _, outcomes) = tasks.all(
+    () => semaphore.with_permit(MediumTurn, () => tasks.sleep(1990ms)),
+    () => semaphore.with_permit(LargeTurn, () => tasks.sleep(1990ms)),
+    () => outcomes_of([school, store]),
+  )
+
+  expect outcomes == [(true, 1), (true, 1)]
 }
 
 test "a datagram that isn't a request, or is too long, gets no reply" {

@@ -8,6 +8,8 @@ import subprocess
 import time
 
 HOUSE = "shape=hip length=8000 width=6000 pitch=30 overhang=600"
+SCHOOL = "shape=hip length=30000 width=18000 pitch=25 overhang=600"
+STORE = "shape=gable length=60000 width=40000 pitch=20 overhang=600 truck=3000"
 LARGEST = "shape=hip length=100000 width=100000 pitch=75 overhang=3000 truck=30000"
 
 # Exactly the most pieces that a roof may have, and all of them angled.
@@ -46,6 +48,17 @@ def check_largest(port):
             reply = ask(client, f"{verb} a {roof}")
             assert reply.startswith("OK a\n") and len(reply) <= 1200, reply
     assert ask(client, f"LIST a {SLOWEST.replace('2799', '2800')}") == "ERR a too-many-sheets\n"
+
+
+def check_crowd(port, roof, line):
+    """100 dealers ask at once, and each gets the answer that the idle server gave."""
+    idle = ask(connect(port), f"LIST a {roof}")
+    assert line in idle.splitlines(), idle
+    dealers = [connect(port) for _ in range(100)]
+    for number, dealer in enumerate(dealers):
+        dealer.send(f"LIST d{number} {roof}".ljust(400).encode())
+    for number, dealer in enumerate(dealers):
+        assert dealer.recv(65536).decode() == idle.replace("OK a", f"OK d{number}")
 
 
 def check_flood(port):
@@ -113,6 +126,8 @@ def main():
     port = int(os.environ["PORT"])
     with running_server(port) as server:
         check_largest(port)
+        check_crowd(port, SCHOOL, "ridge 39x2000")
+        check_crowd(port, STORE, "sheets 1134x2872 162x2869")
         check_flood(port)
         check_memory(server.pid)
     check_overtakes(port, HOUSE, SLOWEST.replace("2799", "549"))
