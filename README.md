@@ -19,7 +19,9 @@ The reply is:
     ridge 13x2000
     m2 roof=76.5 bought=88.2 waste=0.7
 
-That's eight sheets of 4,770 mm, and so on. Each is 870 mm wide, and is laid 760 mm from the last. `waste` is the sheet steel that's cut away, so it doesn't include laps.
+That's eight sheets of 4,770 mm, and so on. Each is 870 mm wide, and is laid 760 mm from the last. `waste` is the sheet steel that's cut away, so it doesn't include laps. No shortest sheet is assumed, so a list may hold very short ones, even under 100 mm.
+
+**If you run the server,** know that it limits no sender, so a flood can crowd out dealers. A firewall is the place to stop that. About 20 requests a second can crowd out the largest roofs, 1,000 a second those the size of a school, and 10,000 a second everyone.
 
 ## Requests
 A request is one datagram of at most 1,500 bytes. It has `LIST` or `CUTS`, an id of 1 to 16 letters or digits that the reply repeats, and then fields in any order and any case. If no reply comes, send it again. Lengths are whole millimeters.
@@ -39,6 +41,8 @@ A request is one datagram of at most 1,500 bytes. It has `LIST` or `CUTS`, an id
 | `turn` | whether the ribs still match when a sheet is turned end for end | `yes`, `no` | `yes`, or `no` |
 | `endlap` | the least overlap up the slope, and between ridge pieces | 50 to 500 | 150 |
 | `cap` | a ridge piece's length, if the truck can carry it | 1000 to 30000 | 2000 |
+
+The defaults are typical figures, and no mill's own.
 
 **Nothing is converted.** An overhang or a lap that's too small to be millimeters, such as `overhang=2` for feet or `endlap=15` for centimeters, is refused as `invalid`. A slip that stays inside the ranges can't be caught: `overhang=120` meant as centimeters, or `rib=3` meant as inches, gets a list for that many millimeters.
 
@@ -70,6 +74,7 @@ A line has the sheet's length, and one or two pieces. If the list was grouped, u
 - `right 3040,0 4157` is a piece for the right face. Seen from outside, its lower left corner is 3,040 mm along the eave and 0 mm up the slope, and it's 4,157 mm long. A hip roof's `front` and `back` are its longer sides.
 - `3511/4515` is a sloping cut. Its line meets the piece's left edge 3,511 mm from the square lower end, and its right edge at 4,515 mm. The line may run past either end of the piece, so a number may be negative. What's left over a ridge, a second hip or a face's far edge is trimmed on the roof.
 - The piece after `+` comes from the offcut. Turn that end for end with its paint still up, and measure from the sheet's other square end.
+- Shared sheets are measured for shears. A cut has no width, so two pieces may meet on one line, and a grinder would leave each a little short.
 
 ## What's proved
 The proofs run from a datagram's bytes to the text that's sent back. They cover every request on which the server doesn't panic, and a panic sends nothing.
