@@ -79,7 +79,7 @@ fn answer_from_line(line: port Semaphore, turn: port Semaphore, bytes: [u8]) -> 
       _ = tasks.sleep(rest_before_turn)
       serving.yielding(() => reply.answer(bytes))
     })
-  }) catch _ {
+  }) catch tasks.CancelReason(_) {
     none
   }
 }
