@@ -1,12 +1,14 @@
 // The reply to CUTS, which says how each sheet is cut and where its pieces go. A whole roof's
 // lines may not fit in one datagram, so the client asks for them a page at a time.
-import ./cutting { Sheet }
+import ./cutting { Part }
 import ./layout { Piece }
-import ./protocol { is_page, spelled_page, spelled_sheet }
+import ./packing { Sheet }
+import ./protocol { is_page, spelled_page, spelled_part, spelled_sheet }
 
 // Lists as many sheets as fit in `room` bytes, and at least one. Sheets are numbered from 1.
 pub fn page(id: Str, sheets: [Sheet], first: Int, room: Int) -> Text {
   require 1 <= first <= sheets.size
+  proved require every sheet in sheets { sheet.parts.size == 1 }
 
   claim is_page(result, id, sheets, first)
   claim result.size <= max(room, 400 + id.size)
@@ -34,8 +36,14 @@ fn heading(id: Str, first: Int, last: Int, count: Int) -> Text {
 fn sheet_line(sheet: Sheet) -> Text {
   claim result == spelled_sheet(sheet)
 
-  line = "{sheet.length} {piece_text(sheet.piece)}"
-  if sheet.offcut is some(offcut) { "{line} + {piece_text(offcut)}\n" } else { "{line}\n" }
+  "{sheet.parts.map(part_text).join(" | ")}\n"
+}
+
+fn part_text(part: Part) -> Text {
+  claim result == spelled_part(part)
+
+  text = "{part.length} {piece_text(part.piece)}"
+  if part.offcut is some(offcut) { "{text} + {piece_text(offcut)}" } else { text }
 }
 
 fn piece_text(piece: Piece) -> Text {

@@ -2,10 +2,14 @@ const square = Piece { side: :front, x: 760, y: 2000, length: 2150, left: 2150, 
 const tall = Piece { side: :left, x: 1520, y: 0, length: 2760, left: 1756, right: 2760 }
 const corner = Piece { side: :back, x: 0, y: 0, length: 1005, left: 0, right: 1005 }
 
+const whole_part = Part { length: 2150, piece: square, offcut: none }
+const paired_part = Part { length: 2761, piece: tall, offcut: corner }
+const corner_part = Part { length: 1005, piece: corner, offcut: none }
+
 const three: List<Sheet> = [
-  Sheet { length: 2150, piece: square, offcut: none },
-  Sheet { length: 2761, piece: tall, offcut: corner },
-  Sheet { length: 1005, piece: corner, offcut: none },
+  Sheet { length: 2150, parts: [whole_part] },
+  Sheet { length: 2761, parts: [paired_part] },
+  Sheet { length: 1005, parts: [corner_part] },
 ]
 
 test "a line gives a sheet's length, and each piece's face, place, length and cut" {

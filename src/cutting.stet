@@ -1,12 +1,14 @@
-// Decides which pieces are cut from which sheet, so that angled offcuts are used.
+// Pairs pieces into parts, so that angled offcuts are used.
 import ./cover { has_steel }
 import ./layout { Piece }
 import ./stock { Stock }
 
-// `piece` is measured from one end of the sheet. `offcut` is measured from the other end, once
+// A length of steel with square ends, which gives one piece or a pair.
+//
+// `piece` is measured from one end of the part. `offcut` is measured from the other end, once
 // what's left has been turned half a circle with its painted side still up. A piece can't be
 // placed in any other way, so none is ever flipped over.
-pub data Sheet { length: Int, piece: Piece, offcut: Piece? }
+pub data Part { length: Int, piece: Piece, offcut: Piece? }
 
 // Whether two pieces can be cut from opposite ends of `length` of steel, or more, without sharing
 // any. Half a turn swaps both the ends and the edges, where a flip would swap only one of those.
@@ -19,47 +21,47 @@ pub spec fn fit_end_to_end(piece: Piece, offcut: Piece, stock: Stock, length: In
   }
 }
 
-// The sheet fits on the truck, and its pieces can really be cut from it.
-pub spec fn is_usable(sheet: Sheet, stock: Stock) -> Bool {
-  1 <= sheet.piece.length <= sheet.length <= stock.truck
-    and if sheet.offcut is some(offcut) {
+// The part fits on the truck, and its pieces can really be cut from it.
+pub spec fn is_usable(part: Part, stock: Stock) -> Bool {
+  1 <= part.piece.length <= part.length <= stock.truck
+    and if part.offcut is some(offcut) {
       stock.can_turn
-        and offcut.length <= sheet.length
-        and fit_end_to_end(sheet.piece, offcut, stock, sheet.length)
+        and offcut.length <= part.length
+        and fit_end_to_end(part.piece, offcut, stock, part.length)
     }
 }
 
-pub spec fn times_cut(sheets: [Sheet], piece: Piece) -> Int {
-  sheets.count(sheet => sheet.piece == piece) + sheets.count(sheet => sheet.offcut == piece)
+pub spec fn times_cut(parts: [Part], piece: Piece) -> Int {
+  parts.count(part => part.piece == piece) + parts.count(part => part.offcut == piece)
 }
 
-// Each angled piece, from the longest down, shares a sheet with the one that saves the most steel.
-pub fn nest(pieces: [Piece], stock: Stock) -> List<Sheet> {
+// Each angled piece, from the longest down, shares a part with the one that saves the most steel.
+pub fn nest(pieces: [Piece], stock: Stock) -> List<Part> {
   proved require every piece in pieces { 1 <= piece.length <= stock.truck }
 
-  claim every sheet in result { is_usable(sheet, stock) }
+  claim every part in result { is_usable(part, stock) }
   claim every piece: Piece { times_cut(result, piece) == pieces.count_of(piece) }
 
   // Square pieces are taken first, so that the search for a partner never has to pass over them.
-  var waiting = pieces.sorted_by(piece => (piece.is_square(), piece.length)), sheets = List<Sheet>()
+  var waiting = pieces.sorted_by(piece => (piece.is_square(), piece.length)), parts = List<Part>()
   while waiting.pop() is some(piece) {
     invariant every other in waiting { 1 <= other.length <= stock.truck }
-    invariant every sheet in sheets { is_usable(sheet, stock) }
+    invariant every part in parts { is_usable(part, stock) }
     invariant every other: Piece {
-      times_cut(sheets, other) + waiting.count_of(other) == pieces.count_of(other)
+      times_cut(parts, other) + waiting.count_of(other) == pieces.count_of(other)
     }
 
     if best_partner(piece, waiting, stock) is some(at) {
       offcut = waiting.remove(at)
       length = shared_length(piece, offcut)
       proof edges_decide(piece, offcut, stock, length)
-      sheets.push(Sheet { length, piece, offcut })
+      parts.push(Part { length, piece, offcut })
     } else {
-      sheets.push(Sheet { length: piece.length, piece, offcut: none })
+      parts.push(Part { length: piece.length, piece, offcut: none })
     }
   }
 
-  sheets
+  parts
 }
 
 // Of equal savings it takes the first, which is the shortest, and so leaves the longer pieces to

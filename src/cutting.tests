@@ -5,12 +5,12 @@ fn piece(left: Int, right: Int) -> Piece {
 }
 
 fn lengths(pieces: [Piece], stock: Stock = corrugated) -> List<Int> {
-  nest(pieces, stock).map(sheet => sheet.length).sorted()
+  nest(pieces, stock).map(part => part.length).sorted()
 }
 
 test "two pieces that lean the same way share one cut" {
   expect nest([piece(0, 1000), piece(2000, 3000)], corrugated)
-    == [Sheet { length: 3000, piece: piece(2000, 3000), offcut: piece(0, 1000) }]
+    == [Part { length: 3000, piece: piece(2000, 3000), offcut: piece(0, 1000) }]
   expect lengths([piece(2000, 1000), piece(3000, 2000)]) == [4000]
 }
 

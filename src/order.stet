@@ -1,5 +1,5 @@
 // The lengths to order, and how many of each.
-import ./cutting { Sheet }
+import ./packing { Sheet }
 
 pub data Lot { count: Size, length: Int }
 

@@ -1,10 +1,5 @@
-import ./layout { Piece }
-
 fn lots_of(lengths: [Int]) -> List<Lot> {
-  tally(lengths.map(length => {
-    piece = Piece { side: :front, x: 0, y: 0, length, left: length, right: length }
-    Sheet { length, piece, offcut: none }
-  }))
+  tally(lengths.map(length => Sheet { length, parts: [] }))
 }
 
 fn pairs(lots: [Lot]) -> List<(Int, Int)> { lots.map(lot => (Int(lot.count), lot.length)) }

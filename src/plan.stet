@@ -1,8 +1,9 @@
 // Puts the steps together for a whole roof.
 import ./cover { covers, covers_roof }
-import ./cutting { Sheet, is_usable, times_cut }
+import ./cutting
 import ./layout { Piece }
 import ./order { Lot }
+import ./packing { Sheet, is_usable, times_cut }
 import ./ridge { are_caps_for, are_ridges_of }
 import ./roof { Face, Roof }
 import ./stock { Stock }
@@ -46,7 +47,7 @@ pub fn Plan.new(roof: Roof, stock: Stock) -> Plan {
   // The proof is much slower without this step.
   proof cover.faces_stand_for_roof(pieces, faces, roof, stock)
 
-  sheets = cutting.nest(pieces, stock)
+  sheets = packing.pack(cutting.nest(pieces, stock), stock)
   laid_area = waste.laid_area(faces, pieces, stock)
   ridges = roof.ridges()
   Plan { roof, stock, faces, pieces, sheets, ridges, caps: ridge.caps(ridges, stock), laid_area }

@@ -1,8 +1,9 @@
 // What a reply has to say, as README.md describes it. Only claims use this, and it calls nothing
 // that writes a reply.
-import ./cutting { Sheet }
+import ./cutting { Part }
 import ./layout { Piece }
 import ./order { Lot }
+import ./packing { Sheet }
 import ./plan { Plan }
 import ./request { Question }
 
@@ -56,9 +57,13 @@ spec fn spelled_piece(piece: Piece) -> [u8] {
   if is_uncut { place } else { place + " {piece.left}/{piece.right}".bytes }
 }
 
+pub spec fn spelled_part(part: Part) -> [u8] {
+  offcut = if part.offcut is some(piece) { " + ".bytes + spelled_piece(piece) } else { [] }
+  "{part.length} ".bytes + spelled_piece(part.piece) + offcut
+}
+
 pub spec fn spelled_sheet(sheet: Sheet) -> [u8] {
-  offcut = if sheet.offcut is some(piece) { " + ".bytes + spelled_piece(piece) } else { [] }
-  "{sheet.length} ".bytes + spelled_piece(sheet.piece) + offcut + "\n".bytes
+  sheet.parts.map(part => spelled_part(part)).join(" | ") + "\n".bytes
 }
 
 pub spec fn spelled_page(id: [u8], sheets: [Sheet], first: Int, last: Int) -> [u8] {
