@@ -21,9 +21,9 @@ pub spec fn fit_end_to_end(piece: Piece, offcut: Piece, stock: Stock, length: In
   }
 }
 
-// The part fits on the truck, and its pieces can really be cut from it.
+// Some sheet is long enough for the part, and its pieces can really be cut from it.
 pub spec fn is_usable(part: Part, stock: Stock) -> Bool {
-  1 <= part.piece.length <= part.length <= stock.truck
+  1 <= part.piece.length <= part.length <= stock.longest_sheet()
     and if part.offcut is some(offcut) {
       stock.can_turn
         and offcut.length <= part.length
@@ -37,7 +37,7 @@ pub spec fn times_cut(parts: [Part], piece: Piece) -> Int {
 
 // Each angled piece, from the longest down, shares a part with the one that saves the most steel.
 pub fn nest(pieces: [Piece], stock: Stock) -> List<Part> {
-  proved require every piece in pieces { 1 <= piece.length <= stock.truck }
+  proved require every piece in pieces { 1 <= piece.length <= stock.longest_sheet() }
 
   claim every part in result { is_usable(part, stock) }
   claim every piece: Piece { times_cut(result, piece) == pieces.count_of(piece) }
@@ -45,7 +45,7 @@ pub fn nest(pieces: [Piece], stock: Stock) -> List<Part> {
   // Square pieces are taken first, so that the search for a partner never has to pass over them.
   var waiting = pieces.sorted_by(piece => (piece.is_square(), piece.length)), parts = List<Part>()
   while waiting.pop() is some(piece) {
-    invariant every other in waiting { 1 <= other.length <= stock.truck }
+    invariant every other in waiting { 1 <= other.length <= stock.longest_sheet() }
     invariant every part in parts { is_usable(part, stock) }
     invariant every other: Piece {
       times_cut(parts, other) + waiting.count_of(other) == pieces.count_of(other)
@@ -68,15 +68,18 @@ pub fn nest(pieces: [Piece], stock: Stock) -> List<Part> {
 // partners that have room for them.
 fn best_partner(piece: Piece, others: [Piece], stock: Stock) -> Int? {
   claim if result is some(at) {
-    stock.can_turn and 0 <= at < others.size and shared_length(piece, others[at]) <= stock.truck
+    stock.can_turn
+      and 0 <= at < others.size
+      and shared_length(piece, others[at]) <= stock.longest_sheet()
   }
 
   if piece.is_square() or not stock.can_turn { return none }
+  longest = stock.longest_sheet()
   var best: Int? = none, best_saving = 0
   for at, other in others {
     length = shared_length(piece, other)
     saving = piece.length + other.length - length
-    if length <= stock.truck and saving > best_saving {
+    if length <= longest and saving > best_saving {
       best = at
       best_saving = saving
     }

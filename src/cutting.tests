@@ -1,3 +1,5 @@
+import ./stock { Mill }
+
 const corrugated = Stock.typical(:corrugated)
 
 fn piece(left: Int, right: Int) -> Piece {
@@ -29,6 +31,12 @@ test "square pieces keep their own sheets" {
 test "two pieces share a sheet only if the truck can carry it" {
   expect lengths([piece(2000, 3000), piece(3000, 4000)]) == [6000]
   expect lengths([piece(2000, 3000), piece(3001, 4001)]) == [3000, 4001]
+}
+
+test "two pieces are paired only if a sold length holds them" {
+  stock = Stock { ..corrugated, mill: Mill { shortest: 2000, step: 500, longest: 4499 } }
+  expect lengths([piece(1000, 2000), piece(2000, 3000)], stock) == [4000]
+  expect lengths([piece(1000, 2000), piece(2001, 3001)], stock) == [2000, 3001]
 }
 
 test "long pieces go with short ones, so that all of them find a partner" {

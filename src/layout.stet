@@ -2,7 +2,7 @@
 // eave.
 import ./cover { Point, are_within_a_lap, covers, is_on, is_under, share_a_piece }
 import ./roof { Face, Side }
-import ./stock { Stock }
+import ./stock { Stock, is_sold }
 
 // A sheet's full width of steel, with a square lower end. Its lower left corner is `x` along the
 // eave and `y` up the slope.
@@ -15,7 +15,7 @@ pub fn Piece.is_square(self) -> Bool { @left == @length and @right == @length }
 
 pub fn lay(face: Face, stock: Stock) -> List<Piece> {
   claim covers(result, face, stock)
-  claim every piece in result { 1 <= piece.length <= stock.truck }
+  claim every piece in result { 1 <= piece.length <= stock.longest_sheet() }
 
   // Every column's ribs nest in its neighbors'.
   claim every piece in result { piece.x % stock.rib == 0 }
@@ -43,7 +43,7 @@ pub fn places(face: Face, stock: Stock) -> Int {
 fn lay_column(face: Face, stock: Stock, x: Int) -> List<Piece> {
   require 0 <= x < face.width
 
-  claim every piece in result { 1 <= piece.length <= stock.truck and piece.x == x }
+  claim every piece in result { 1 <= piece.length <= stock.longest_sheet() and piece.x == x }
   claim every a: Point, b: Point {
     if are_within_a_lap(face, stock, a, b)
         and x <= min(a.x, b.x)
@@ -53,9 +53,8 @@ fn lay_column(face: Face, stock: Stock, x: Int) -> List<Piece> {
   }
 
   top = column_top(face, stock, x)
-  step = course_step(face, stock)
   var pieces = List<Piece>(), y = 0
-  while top - y > stock.truck {
+  while top - y > stock.longest_sheet() {
     invariant 0 <= y < top
     invariant every a: Point, b: Point {
       if are_within_a_lap(face, stock, a, b)
@@ -66,25 +65,34 @@ fn lay_column(face: Face, stock: Stock, x: Int) -> List<Piece> {
       }
     }
 
-    pieces.push(cut_to_fit(face, stock, x, y, step + stock.end_lap))
-    y += step
+    length = course_length(face, stock, pieces.size)
+    pieces.push(cut_to_fit(face, stock, x, y, length))
+    y += length - stock.end_lap
   }
 
   pieces.push(cut_to_fit(face, stock, x, y, top - y))
   pieces
 }
 
-// The distance from one course's lower end to the next one's. A face has as few courses as the
-// truck allows. They're equal, and every column shares them, so that one purlin carries each lap.
-fn course_step(face: Face, stock: Stock) -> Int {
-  claim 1 <= result <= stock.truck - stock.end_lap
+// Courses are numbered from 0 at the eave. A face has as few as the longest sheet allows, and every
+// column shares them, so that one purlin carries each lap. They're equal if any length is sold.
+// Otherwise they take the fewest steps that reach, which are dealt out in turn from the eave.
+fn course_length(face: Face, stock: Stock, course: Int) -> Int {
+  require face.height > stock.longest_sheet(), course >= 0
 
-  if face.height <= stock.truck { return stock.truck - stock.end_lap }
-  (face.height - stock.end_lap).ceil_div(course_count(face, stock))
+  claim stock.end_lap < result <= stock.longest_sheet()
+  claim is_sold(result, stock)
+
+  count = course_count(face, stock)
+  total = face.height + (count - 1) * stock.end_lap
+  mill = stock.mill else return total.ceil_div(count)
+  steps = mill.steps_for(total - count * mill.shortest)
+  mill.length_at(steps / count + if course < steps % count { 1 } else { 0 })
 }
 
 fn course_count(face: Face, stock: Stock) -> Int {
-  count_to_span(face.height, stock.truck, stock.truck - stock.end_lap)
+  longest = stock.longest_sheet()
+  count_to_span(face.height, longest, longest - stock.end_lap)
 }
 
 // The fewest things of one size that reach across `span`, if each starts `step` after the last.

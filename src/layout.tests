@@ -1,3 +1,5 @@
+import ./stock { Mill }
+
 // Each sheet is a meter wide, and covers 900 mm.
 const meter_wide = Stock {
   profile: :corrugated,
@@ -16,8 +18,8 @@ test "a column is added only when the last one falls short" {
   expect lay(rectangle(2801, 2000), meter_wide).map(piece => piece.x) == [0, 900, 1800, 2700]
 }
 
-fn courses(height: Int) -> List<(Int, Int)> {
-  lay(rectangle(1000, height), meter_wide).map(piece => (piece.y, piece.length))
+fn courses(height: Int, stock: Stock = meter_wide) -> List<(Int, Int)> {
+  lay(rectangle(1000, height), stock).map(piece => (piece.y, piece.length))
 }
 
 test "a slope that's too long for the truck is split into as few equal courses as will do" {
@@ -25,6 +27,57 @@ test "a slope that's too long for the truck is split into as few equal courses a
   expect courses(3001) == [(0, 1576), (1426, 1575)]
   expect courses(5850) == [(0, 3000), (2850, 3000)]
   expect courses(5851) == [(0, 2051), (1901, 2051), (3802, 2049)]
+}
+
+const shop = Stock {
+  ..meter_wide,
+  truck: 6000,
+  mill: Mill { shortest: 2000, step: 500, longest: 3000 },
+}
+
+test "courses are sold lengths, the longer ones are nearer the eave, and the top isn't rounded up" {
+  expect courses(300, shop) == [(0, 300)]
+  expect courses(3000, shop) == [(0, 3000)]
+  expect courses(3001, shop) == [(0, 2000), (1850, 1151)]
+  expect courses(3850, shop) == [(0, 2000), (1850, 2000)]
+  expect courses(3851, shop) == [(0, 2500), (2350, 1501)]
+  expect courses(5850, shop) == [(0, 3000), (2850, 3000)]
+  expect courses(7600, shop) == [(0, 3000), (2850, 2500), (5200, 2400)]
+}
+
+test "a column whose remainder fits in the longest sold length isn't split again" {
+  triangle = Face { side: :left, width: 6000, height: 4200, inset: 3000 }
+  expect lay(triangle, shop)[..4].map(piece => (piece.x, piece.y, piece.length))
+    == [(0, 0, 1400), (900, 0, 2660), (1800, 0, 2500), (1800, 2350, 1570)]
+}
+
+// A slow model, which adds a course at a time and then a step at a time.
+fn model_courses(height: Int, stock: Stock, mill: Mill) -> List<Int> {
+  var longest: Int = mill.shortest
+  while longest + mill.step <= min(mill.longest, stock.truck) { longest += mill.step }
+
+  var lengths: List<Int> = [mill.shortest], needed = height
+  while lengths.size * longest < needed {
+    lengths.push(mill.shortest)
+    needed += stock.end_lap
+  }
+
+  var total = lengths.sum(), next = 0
+  while total < needed {
+    lengths[next] += mill.step
+    total += mill.step
+    next = (next + 1) % lengths.size
+  }
+
+  lengths[lengths.size - 1] -= total - needed
+  lengths
+}
+
+test "any mill's courses are those of a slow model" (face: Face, stock: Stock) {
+  mill = stock.mill else return
+  column = rectangle(1, face.height)
+  expect lay(column, stock).map(piece => piece.length) == model_courses(face.height, stock, mill)
+  expect places(column, stock) == lay(column, stock).size
 }
 
 test "pieces on a hip are as long as their longer edge, and are cut along the hip" {

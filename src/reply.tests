@@ -155,7 +155,7 @@ test "any roof and stock in range get an answer that fits, even without padding"
   ]
 
   text = ask("{verb} a {fields.join(" ")}")
-  if plan.places(roof, stock) > 10_000 {
+  if plan.places(roof, Stock { ..stock, mill: none }) > 10_000 {
     expect text == "ERR a too-many-sheets\n"
   } else {
     expect text.starts_with("OK a\n")

@@ -15,6 +15,12 @@ pub table Profile | width: SheetWidth | rib: RibSpacing | side_lap: SideLap | ca
   box             | 1070              | 250             | 60                | false
 }
 
+pub type LengthStep = Int where 1 <= it <= 3_000
+
+// A mill that sells only `shortest`, `shortest` plus `step`, plus two steps, and so on, as far as
+// `longest`. By default, that's as far as any truck allows.
+pub data Mill { shortest: Length, step: LengthStep, longest: Length = 30_000 }
+
 pub data Stock {
   profile: Profile,
   width: SheetWidth,  // from edge to edge, including the side lap
@@ -24,7 +30,20 @@ pub data Stock {
   end_lap: EndLap = 150,
   truck: Length = 6_000,
   cap: Length = 2_000,  // of a ridge piece
-} where rib + side_lap <= width
+  mill: Mill? = none,   // With none, a sheet can be ordered at any length.
+} where rib + side_lap <= width and has_a_length(mill, truck)
+
+pub fn has_a_length(mill: Mill?, truck: Length) -> Bool {
+  if mill is some(sold) { sold.shortest <= min(sold.longest, truck) } else { true }
+}
+
+// The mill sells a sheet of this length, and the truck carries it.
+pub spec fn is_sold(length: Int, stock: Stock) -> Bool {
+  length <= stock.truck
+    and if stock.mill is some(mill) {
+      mill.shortest <= length <= mill.longest and (length - mill.shortest) % mill.step == 0
+    }
+}
 
 pub fn Stock.typical(profile: Profile) -> Stock {
   Stock {
@@ -44,3 +63,19 @@ pub fn Stock.cover(self) -> Int {
 
   (@width - @side_lap) / @rib * @rib
 }
+
+pub fn Stock.longest_sheet(self) -> Length {
+  claim is_sold(result, self)
+  claim every length: Int {
+    if is_sold(length, self) { length <= result }
+  }
+
+  mill = @mill else return @truck
+  mill.length_at((min(mill.longest, @truck) - mill.shortest) / mill.step)
+}
+
+// The length that's this many steps above the shortest.
+pub fn Mill.length_at(self, steps: Int) -> Int { @shortest + steps * @step }
+
+// The fewest steps that add at least `extra`.
+pub fn Mill.steps_for(self, extra: Int) -> Int { max(extra, 0).ceil_div(@step) }
