@@ -7,9 +7,9 @@ const paired_part = Part { length: 2761, piece: tall, offcut: corner }
 const corner_part = Part { length: 1005, piece: corner, offcut: none }
 
 const three: List<Sheet> = [
-  Sheet { length: 2150, parts: [whole_part] },
-  Sheet { length: 2761, parts: [paired_part] },
-  Sheet { length: 1005, parts: [corner_part] },
+  Sheet { length: 2150, used: 2150, parts: [whole_part] },
+  Sheet { length: 2761, used: 2761, parts: [paired_part] },
+  Sheet { length: 1005, used: 1005, parts: [corner_part] },
 ]
 
 test "a line gives a sheet's length, and each piece's face, place, length and cut" {

@@ -1,5 +1,5 @@
 fn lots_of(lengths: [Int]) -> List<Lot> {
-  tally(lengths.map(length => Sheet { length, parts: [] }))
+  tally(lengths.map(length => Sheet { length, used: 0, parts: [] }))
 }
 
 fn pairs(lots: [Lot]) -> List<(Int, Int)> { lots.map(lot => (Int(lot.count), lot.length)) }

@@ -79,3 +79,6 @@ pub fn Mill.length_at(self, steps: Int) -> Int { @shortest + steps * @step }
 
 // The fewest steps that add at least `extra`.
 pub fn Mill.steps_for(self, extra: Int) -> Int { max(extra, 0).ceil_div(@step) }
+
+// The first of the mill's steps that's at least `length`, whether or not it sells one so long.
+pub fn Mill.round_up(self, length: Int) -> Int { @length_at(@steps_for(length - @shortest)) }
