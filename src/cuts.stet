@@ -3,29 +3,30 @@
 import ./cutting { Part }
 import ./layout { Piece }
 import ./packing { Sheet }
-import ./protocol { is_page, spelled_page, spelled_part, spelled_sheet }
+import ./protocol { is_page, room_that_is_enough, spelled_page, spelled_part, spelled_sheet }
+import ./stock { Stock }
 
 // Lists as many sheets as fit in `room` bytes, and at least one. Sheets are numbered from 1.
-pub fn page(id: Str, sheets: [Sheet], first: Int, room: Int) -> Text {
+pub fn page(id: Str, sheets: [Sheet], stock: Stock, first: Int, room: Int) -> Text {
   require 1 <= first <= sheets.size
-  proved require every sheet in sheets { sheet.parts.size == 1 }
+  proved require every sheet in sheets { packing.is_usable(sheet, stock) }
 
-  claim is_page(result, id, sheets, first)
-  claim result.size <= max(room, 400 + id.size)
+  claim is_page(result, id, sheets, stock, first)
+  claim result.size <= max(room, room_that_is_enough(id, stock))
 
-  var last = first, lines = sheet_line(sheets[first - 1])
+  var last = first, lines = sheet_line(sheets[first - 1], stock)
   for at, sheet in sheets[first..] {
     invariant last == first + at
-    invariant lines == sheets[first - 1..last].flat_map(done => spelled_sheet(done))
+    invariant lines == sheets[first - 1..last].flat_map(done => spelled_sheet(done, stock))
 
-    line = sheet_line(sheet)
+    line = sheet_line(sheet, stock)
     if heading(id, first, last + 1, sheets.size).size + lines.size + line.size > room { break }
     lines.add(line)
     last += 1
   }
 
   text = heading(id, first, last, sheets.size) + lines
-  prove text == spelled_page(id, sheets, first, last)
+  prove text == spelled_page(id, sheets, stock, first, last)
   text
 }
 
@@ -33,10 +34,11 @@ fn heading(id: Str, first: Int, last: Int, count: Int) -> Text {
   "OK {id}\ncuts {first}-{last} of {count}\n"
 }
 
-fn sheet_line(sheet: Sheet) -> Text {
-  claim result == spelled_sheet(sheet)
+fn sheet_line(sheet: Sheet, stock: Stock) -> Text {
+  claim result == spelled_sheet(sheet, stock)
 
-  "{sheet.parts.map(part_text).join(" | ")}\n"
+  parts = sheet.parts.map(part_text).join(" | ")
+  if stock.mill is none { "{parts}\n" } else { "{sheet.length} = {parts}\n" }
 }
 
 fn part_text(part: Part) -> Text {

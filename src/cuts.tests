@@ -1,3 +1,7 @@
+import ./stock { Mill }
+
+const any_length = Stock.typical(:corrugated)
+
 const square = Piece { side: :front, x: 760, y: 2000, length: 2150, left: 2150, right: 2150 }
 const tall = Piece { side: :left, x: 1520, y: 0, length: 2760, left: 1756, right: 2760 }
 const corner = Piece { side: :back, x: 0, y: 0, length: 1005, left: 0, right: 1005 }
@@ -13,7 +17,7 @@ const three: List<Sheet> = [
 ]
 
 test "a line gives a sheet's length, and each piece's face, place, length and cut" {
-  expect page("a", three, 1, 1200) == """
+  expect page("a", three, any_length, 1, 1200) == """
     OK a
     cuts 1-3 of 3
     2150 front 760,2000 2150
@@ -24,8 +28,24 @@ test "a line gives a sheet's length, and each piece's face, place, length and cu
 }
 
 test "a page ends at the last line that fits, and the next one carries on" {
-  whole = page("a", three, 1, 1200)
-  expect page("a", three, 1, whole.size) == whole
-  expect page("a", three, 1, whole.size - 1).starts_with("OK a\ncuts 1-2 of 3\n")
-  expect page("a", three, 3, 1200) == "OK a\ncuts 3-3 of 3\n1005 back 0,0 1005 0/1005\n"
+  whole = page("a", three, any_length, 1, 1200)
+  expect page("a", three, any_length, 1, whole.size) == whole
+  expect page("a", three, any_length, 1, whole.size - 1).starts_with("OK a\ncuts 1-2 of 3\n")
+  expect page("a", three, any_length, 3, 1200) == "OK a\ncuts 3-3 of 3\n1005 back 0,0 1005 0/1005\n"
+}
+
+test "with a mill, a line gives the ordered length and then each part, even if it's the only one" {
+  stock = Stock { ..any_length, mill: Mill { shortest: 2000, step: 500 } }
+  sheets = [
+    Sheet { length: 4000, used: 3766, parts: [paired_part, corner_part] },
+    Sheet { length: 2500, used: 2150, parts: [whole_part] },
+  ]
+
+  expect page("a", sheets, stock, 1, 1200) == """
+    OK a
+    cuts 1-2 of 2
+    4000 = 2761 left 1520,0 2760 1756/2760 + back 0,0 1005 0/1005 | 1005 back 0,0 1005 0/1005
+    2500 = 2150 front 760,2000 2150
+
+    """
 }

@@ -6,9 +6,10 @@ import ./order { Lot }
 import ./packing { Sheet }
 import ./plan { Plan }
 import ./request { Question }
+import ./stock { Stock, is_sold }
 
 // The lots are the plan's sheets and no others, each at the shortest listed length that's long
-// enough. Every listed length is one that some sheet needs, and the truck can carry it.
+// enough. Every listed length is one that some sheet needs, the mill sells and the truck can carry.
 pub spec fn is_order_for(roof_plan: Plan, lots: [Lot]) -> Bool {
   sheets = roof_plan.sheets
   order.is_longest_first(lots)
@@ -17,7 +18,7 @@ pub spec fn is_order_for(roof_plan: Plan, lots: [Lot]) -> Bool {
       order.count_at_least(lots, length) >= sheets.count(sheet => sheet.length >= length)
     })
     and every lot in lots {
-      lot.length <= roof_plan.stock.truck
+      is_sold(lot.length, roof_plan.stock)
         and (any sheet in sheets { sheet.length == lot.length })
         and order.count_at_least(lots, lot.length + 1)
           == sheets.count(sheet => sheet.length >= lot.length + 1)
@@ -62,25 +63,32 @@ pub spec fn spelled_part(part: Part) -> [u8] {
   "{part.length} ".bytes + spelled_piece(part.piece) + offcut
 }
 
-pub spec fn spelled_sheet(sheet: Sheet) -> [u8] {
-  sheet.parts.map(part => spelled_part(part)).join(" | ") + "\n".bytes
+pub spec fn spelled_sheet(sheet: Sheet, stock: Stock) -> [u8] {
+  ordered = if stock.mill is none { "".bytes } else { "{sheet.length} = ".bytes }
+  ordered + sheet.parts.map(part => spelled_part(part)).join(" | ") + "\n".bytes
 }
 
-pub spec fn spelled_page(id: [u8], sheets: [Sheet], first: Int, last: Int) -> [u8] {
+pub spec fn spelled_page(id: [u8], sheets: [Sheet], stock: Stock, first: Int, last: Int) -> [u8] {
   require 1 <= first <= last <= sheets.size
 
   "OK ".bytes
     + id
     + "\ncuts {first}-{last} of {sheets.size}\n".bytes
-    + sheets[first - 1..last].flat_map(sheet => spelled_sheet(sheet))
+    + sheets[first - 1..last].flat_map(sheet => spelled_sheet(sheet, stock))
 }
 
 // The text has at least the sheet that was asked for, and just the ones that its heading names. So
 // a client that carries on after the last of them gets each sheet once.
-pub spec fn is_page(text: [u8], id: [u8], sheets: [Sheet], first: Int) -> Bool {
+pub spec fn is_page(text: [u8], id: [u8], sheets: [Sheet], stock: Stock, first: Int) -> Bool {
   opaque
 
-  first >= 1 and any last in first..=sheets.size { text == spelled_page(id, sheets, first, last) }
+  first >= 1
+    and any last in first..=sheets.size { text == spelled_page(id, sheets, stock, first, last) }
+}
+
+// Any answer can be made to fit in this many bytes. A line of four parts takes the most.
+pub spec fn room_that_is_enough(id: [u8], stock: Stock) -> Int {
+  id.size + if stock.mill is none { 400 } else { 1100 }
 }
 
 pub spec fn is_refusal(text: [u8], id: [u8], reason: [u8]) -> Bool {
@@ -91,7 +99,7 @@ pub spec fn is_answer(text: [u8], id: [u8], question: Question, roof_plan: Plan)
   match question {
     :list => is_list(text, id, roof_plan)
     :cuts(first) if 1 <= first <= roof_plan.sheets.size =>
-      is_page(text, id, roof_plan.sheets, first)
+      is_page(text, id, roof_plan.sheets, roof_plan.stock, first)
     :cuts(_) => is_refusal(text, id, "invalid from")
   }
 }

@@ -4,7 +4,9 @@ import ./cuts
 import ./meaning { could_be_millimeters }
 import ./order { Lot }
 import ./plan { Plan }
-import ./protocol { is_answer, is_list, is_order_for, is_refusal, spelled_list, spelled_lot }
+import ./protocol {
+  is_answer, is_list, is_order_for, is_refusal, room_that_is_enough, spelled_list, spelled_lot,
+}
 import ./request { Envelope }
 
 // This crosses a mobile network without being split into fragments.
@@ -83,7 +85,9 @@ fn respond(envelope: Envelope, room: Int) -> Text {
   }
 
   claim if envelope.read() fails refusal { is_refusal(result, envelope.id, refusal.words()) }
-  claim if envelope.read() succeeds { result.size <= max(room, 400 + envelope.id.size) }
+  claim if envelope.read() returns asked {
+    result.size <= max(room, room_that_is_enough(envelope.id, asked.stock))
+  }
 
   id = envelope.id
   asked = envelope.read() catch refusal { return refusal_text(id, refusal.words()) }
@@ -94,7 +98,7 @@ fn respond(envelope: Envelope, room: Int) -> Text {
   match asked.question {
     :list => list_text(id, roof_plan, lots_that_fit(id, roof_plan, room))
     :cuts(first) if 1 <= first <= roof_plan.sheets.size =>
-      cuts.page(id, roof_plan.sheets, first, room)
+      cuts.page(id, roof_plan.sheets, roof_plan.stock, first, room)
     :cuts(_) => refusal_text(id, request.Refusal.invalid("from").words())
   }
 }
