@@ -2,7 +2,7 @@
 // nothing that reads a request.
 import decimal
 import ./roof { Roof }
-import ./stock { Stock }
+import ./stock { Mill, Stock }
 
 // The words begin with a verb and an id.
 pub spec fn is_request(words: [[u8]]) -> Bool {
@@ -50,6 +50,19 @@ pub spec fn describe_stock(words: [Text], stock: Stock) -> Bool {
     and number(words, "endlap", 150) == stock.end_lap
     and number(words, "truck", 6000) == stock.truck
     and number(words, "cap", 2000) == stock.cap
+    and describe_mill(words, stock.mill)
+}
+
+pub spec fn describe_mill(words: [Text], mill: Mill?) -> Bool {
+  if mill is some(sold) {
+    number(words, "shortest", none) == sold.shortest
+      and number(words, "step", none) == sold.step
+      and number(words, "longest", 30_000) == sold.longest
+  } else {
+    given(words, "shortest") is none
+      and given(words, "step") is none
+      and given(words, "longest") is none
+  }
 }
 
 // No overhang or lap is so small that it must have been meant in some other unit.
@@ -76,4 +89,9 @@ pub spec fn is_stock_field(name: [u8]) -> Bool {
     or name == "endlap"
     or name == "truck"
     or name == "cap"
+    or is_mill_field(name)
+}
+
+pub spec fn is_mill_field(name: [u8]) -> Bool {
+  name == "shortest" or name == "step" or name == "longest"
 }

@@ -77,9 +77,18 @@ test "each refusal is worded as README.md says" {
     ("truk=4000", "unknown truk"),
     ("4000", "malformed"),
     ("rib=800", "no-cover"),
+    ("step=500", "missing shortest"),
+    ("longest=3000", "missing shortest"),
+    ("shortest=2000", "missing step"),
+    ("shortest=999 step=500", "invalid shortest"),
+    ("shortest=2000 step=0.5", "invalid step"),
+    ("shortest=2000 step=500 longest=300", "invalid longest"),
+    ("shortest=6001 step=500", "no-length"),
+    ("shortest=3000 step=500 longest=2999", "no-length"),
   )
 
-  expect ask("LIST a shape=hip {house} {extra}") == "ERR a {reason}\n"
+  expect ask("{each("LIST", "CUTS")} a shape={each("gable", "hip")} {house} {extra}")
+    == "ERR a {reason}\n"
 }
 
 // These are padded, as README.md advises.
@@ -152,10 +161,12 @@ test "any roof and stock in range get an answer that fits, even without padding"
     "pitch={roof.pitch / 10}.{roof.pitch % 10} profile={stock.profile.name} sheet={stock.width}",
     "rib={stock.rib} sidelap={stock.side_lap} turn={if stock.can_turn { "yes" } else { "no" }}",
     "endlap={stock.end_lap} truck={stock.truck} cap={stock.cap}",
+    stock.mill.map(mill => "shortest={mill.shortest} step={mill.step} longest={mill.longest}")
+      else "",
   ]
 
   text = ask("{verb} a {fields.join(" ")}")
-  if plan.places(roof, Stock { ..stock, mill: none }) > 10_000 {
+  if plan.places(roof, stock) > 10_000 {
     expect text == "ERR a too-many-sheets\n"
   } else {
     expect text.starts_with("OK a\n")
@@ -184,4 +195,135 @@ test "a roof is small up to 200 places, and medium up to 1,000" {
   // It has one course, and a column every 10 mm.
   lean_to = "shape=mono length={290 + 10 * places} width=500 pitch=0 overhang=0"
   expect workload("LIST a {lean_to} sheet=300 rib=10 sidelap=290") == expected
+}
+
+const shop = "shortest=2000 step=500 longest=3000"
+
+fn padded(text: Str) -> Text { text.pad_end(400) }
+
+// The lines for a roof's sheets, from every page of CUTS.
+fn all_cuts(fields: Str) -> List<Text> {
+  var lines = List<Text>()
+  loop {
+    page = ask(padded("CUTS a {fields} from={lines.size + 1}"))
+    if page == "ERR a invalid from\n" { return lines }
+    expect page.starts_with("OK a\ncuts {lines.size + 1}-")
+    for line in page.lines()[2..] { lines.push(line) }
+  }
+}
+
+test "sheets are rounded up to a mill's steps, and all of that steel is counted" {
+  expect ask(padded("LIST a shape=gable {house} shortest=1000 step=100")) == """
+    OK a
+    profile corrugated sheet=870 cover=760
+    sheets 24x4200
+    ridge 5x2000
+    m2 roof=76.5 bought=87.7 waste=1.1
+
+    """
+}
+
+test "a hip house's two short parts join longer ones" {
+  fields = "shape=hip {house} shortest=1000 step=100"
+  expect line_of(padded("LIST a {fields}"), "sheets") == "sheets 1x5500 1x5200 7x4800 9x4600 4x4200"
+
+  shared = all_cuts(fields).filter(line => line.contains(" | "))
+  expect shared.size == 2
+  expect shared[0].starts_with("5200 = 4770 ") and shared[0].contains(" | 416 ")
+  expect shared[1].starts_with("5500 = 4516 ") and shared[1].contains(" | 970 ")
+}
+
+test "a shop's lengths split a slope, and a longest that's between two steps changes nothing" {
+  fields = "shape=gable {house} {shop}"
+  list = padded("LIST a {fields}")
+  expect line_of(list, "sheets") == "sheets 24x2500 24x2000"
+  expect line_of(list, "m2") == "m2 roof=76.5 bought=94.0 waste=4.3"
+
+  lines = all_cuts(fields)
+  expect lines.size == 48
+  expect lines.has("2500 = 2500 front 0,0 2500") and lines.has("2000 = 1807 front 0,2350 1807")
+
+  expect ask(list.replace("3000", "3499")) == ask(list)
+  expect all_cuts(fields.replace("3000", "3499")) == lines
+}
+
+test "the truck ends the sold lengths, even at the first" {
+  (mill, expected) = each(
+    ("shortest=2000 step=500 truck=4500", "sheets 24x4500"),
+    ("shortest=2000 step=500 truck=4499", "sheets 24x2500 24x2000"),
+    ("shortest=6000 step=500", "sheets 24x6000"),
+  )
+
+  expect line_of(padded("LIST a shape=gable {house} {mill}"), "sheets") == expected
+}
+
+test "a long slope's courses differ by a step at most" {
+  expect ask(padded("CUTS a shape=mono length=800 width=7600 pitch=0 overhang=0 {shop}")) == """
+    OK a
+    cuts 1-3 of 3
+    3000 = 3000 front 0,0 3000
+    2500 = 2500 front 0,2850 2500
+    2500 = 2400 front 0,5200 2400
+
+    """
+}
+
+test "parts share a sheet even if they can't be turned" {
+  gable = "shape=gable length=8000 width=4200 pitch=30 overhang=600 profile=box {shop}"
+  expect line_of(padded("LIST a {gable}"), "sheets") == "sheets 10x3000 20x2000"
+
+  longest = all_cuts(gable).filter(line => line.starts_with("3000 = "))
+  expect longest.size == 10
+  expect longest.all(line => line.starts_with("3000 = 1268 ") and line.contains(" | 1268 "))
+  expect longest.has("3000 = 1268 front 0,1850 1268 | 1268 front 1000,1850 1268")
+
+  hip = padded("LIST a shape=hip {house} profile=box {shop}")
+  expect line_of(hip, "sheets") == "sheets 8x3000 24x2500 8x2000"
+  expect line_of(hip, "ridge") == "ridge 13x2000"
+}
+
+test "ridge pieces needn't be a sold length" {
+  expect line_of("LIST a shape=gable {house} {shop} cap=4700", "ridge") == "ridge 2x4700"
+}
+
+test "CUTS counts sheets, and not their parts" {
+  fields = "shape=mono length=4000 width=500 pitch=0 overhang=0 shortest=3000 step=500"
+  expect line_of(padded("LIST a {fields}"), "sheets") == "sheets 2x3000"
+  expect all_cuts(fields) == [
+    "3000 = 500 front 0,0 500 | 500 front 760,0 500 | 500 front 1520,0 500 | 500 front 2280,0 500",
+    "3000 = 500 front 3040,0 500 | 500 front 3800,0 500",
+  ]
+
+  expect line_of(padded("CUTS a {fields} from=2"), "cuts") == "cuts 2-2 of 2"
+  expect ask(padded("CUTS a {fields} from=3")) == "ERR a invalid from\n"
+}
+
+// The length of each sheet on a list.
+fn listed(text: Str) -> List<Int> {
+  line_of(text, "sheets").words().list()[1..].flat_map(lot => {
+    [count, length] = lot.split('x').filter_map(number => number.to_int())[..] else panic("a lot")
+    List.filled(count, length)
+  })
+}
+
+test "a mill's list is grouped into sold lengths, and only the grouping is counted as that" {
+  hall = "shape=hip length=41300 width=30000 pitch=25 overhang=600 profile=box"
+  text = "LIST a {hall} shortest=1000 step=10"
+  exact = listed(padded(text))
+  expect exact.size == 312 and exact.count(length => length == 5840) == 200
+  expect line_of(padded(text), "grouped") == ""
+
+  grouped = listed(text)
+  expect grouped.size == 312 and grouped.all(length => 1000 <= length <= 6000 and length % 10 == 0)
+  expect line_of(text, "grouped") == "grouped +{grouped.sum() - exact.sum()}"
+}
+
+test "places are counted with the longest sold length" {
+  mill = "shortest=1000 step=100 longest=1000"
+  large = "LIST a shape=gable length=100000 width=60000 pitch=20 overhang=600"
+  expect ask(padded(large)).starts_with("OK a\n")
+  expect ask(padded("{large} {mill}")) == "ERR a too-many-sheets\n"
+
+  barn = "LIST a shape=gable length=20000 width=6000 pitch=30 overhang=600"
+  expect workload(barn) == :small and workload("{barn} {mill}") == :medium
 }

@@ -1,11 +1,15 @@
 // Reads a request, such as `LIST k7 shape=hip length=8000 width=6000 pitch=30 overhang=600`.
 import decimal
 import ./meaning {
-  describe_roof, describe_stock, given, is_pitch, is_request, is_roof_field, is_stock_field, number,
+  describe_mill, describe_roof, describe_stock, given, is_mill_field, is_pitch, is_request,
+  is_roof_field, is_stock_field, number,
 }
 import ./pitch { Pitch }
 import ./roof { Overhang, Roof, Shape, Wall }
-import ./stock { EndLap, Length, Profile, RibSpacing, SheetWidth, SideLap, Stock }
+import ./stock {
+  EndLap, Length, LengthStep, Mill, Profile, RibSpacing, SheetWidth, SideLap, Stock, has_a_length,
+  max_length,
+}
 
 const max_name_size = 16
 
@@ -26,6 +30,7 @@ pub type Refusal =
   | unknown(Text)
   | malformed
   | no_cover
+  | no_length
 
 pub fn Refusal.words(self) -> Text {
   match self {
@@ -35,6 +40,7 @@ pub fn Refusal.words(self) -> Text {
     :unknown(name) => "unknown {name}"
     :malformed => "malformed"
     :no_cover => "no-cover"
+    :no_length => "no-length"
   }
 }
 
@@ -197,15 +203,32 @@ fn Fields.stock(edit self) -> Stock {
   side_lap = @optional("sidelap", value => SideLap.of(try value.to_int())) else typical.side_lap
   if rib + side_lap > width { fail Refusal.no_cover }
 
-  Stock {
-    profile,
-    width,
-    rib,
-    side_lap,
-    can_turn: @optional("turn", yes_or_no) else typical.can_turn,
-    end_lap: @optional("endlap", value => EndLap.of(try value.to_int())) else typical.end_lap,
-    truck: @optional("truck", value => Length.of(try value.to_int())) else typical.truck,
-    cap: @optional("cap", value => Length.of(try value.to_int())) else typical.cap,
+  can_turn = @optional("turn", yes_or_no) else typical.can_turn
+  end_lap = @optional("endlap", value => EndLap.of(try value.to_int())) else typical.end_lap
+  truck = @optional("truck", value => Length.of(try value.to_int())) else typical.truck
+  cap = @optional("cap", value => Length.of(try value.to_int())) else typical.cap
+  mill = @mill()
+  if not has_a_length(mill, truck) { fail Refusal.no_length }
+
+  Stock { profile, width, rib, side_lap, can_turn, end_lap, truck, cap, mill }
+}
+
+fn Fields.mill(edit self) -> Mill? {
+  proved require every name: Text {
+    if is_mill_field(name) { @has_left(name) }
+  }
+
+  claim if succeeds { describe_mill(@words, result) }
+  claim @words == old @words
+  claim every name: Text {
+    is_mill_field(name) or @unread.get(name) == (old @unread).get(name)
+  }
+
+  if not (@unread.has("shortest") or @unread.has("step") or @unread.has("longest")) { return none }
+  Mill {
+    shortest: @required("shortest", value => Length.of(try value.to_int())),
+    step: @required("step", value => LengthStep.of(try value.to_int())),
+    longest: @optional("longest", value => Length.of(try value.to_int())) else max_length,
   }
 }
 

@@ -68,7 +68,7 @@ test "a stray point before a pitch doesn't make it less than a degree" {
 test "one stray key never changes a request without warning" {
   pitch = each("0", "0.5", "5", "10", "22.5", "30", "75")
   stock = "sheet=900 rib=100 sidelap=80 endlap=250 truck=4000 cap=1800"
-  fields = "{house.replace("22.5", pitch)} {stock}"
+  fields = "{house.replace("22.5", pitch)} {stock} shortest=2000 step=500 longest=3000"
   meant = read_fields(fields)
   for at in 1..=fields.size {
     is_inside_pitch = fields[..at].last_bytes(7).starts_with("pitch=") and pitch.size == 2
@@ -117,4 +117,37 @@ test "a bad setting is refused, and doesn't fall back to its default" {
 test "a sheet has to cover at least one rib beyond its lap" {
   expect read_fields("{house} sheet=500 rib=400 sidelap=100").stock.cover() == 400
   expect read_fields("{house} sheet=500 rib=400 sidelap=101") fails :no_cover
+}
+
+const shop = "shortest=2000 step=500 longest=3000"
+
+test "a mill's fields are used as they're given, and its longest may be left out" {
+  expect read_fields("{house} {shop}").stock.mill
+    == Mill { shortest: 2000, step: 500, longest: 3000 }
+  expect read_fields("STEP=1 {house} truck=30000 Shortest=1000").stock.longest_sheet() == 30_000
+}
+
+test "a mill's fields take both ends of their ranges, and nothing else" {
+  (name, others, least, most) = each(
+    ("shortest", "step=500", 1000, 30_000),
+    ("step", "shortest=2000", 1, 3000),
+    ("longest", "shortest=1000 step=500", 1000, 30_000),
+  )
+
+  fields = "{house} truck=30000 {others} {name}="
+  expect read_fields("{fields}{each(least, most)}") succeeds
+  expect read_fields("{fields}{least} {name}={least}") fails :repeated(repeated)
+    and repeated == name
+
+  value = each("{least - 1}", "{most + 1}", "", "x", "2m", "2,000", "2000.0", "2e3")
+  expect read_fields("{fields}{value}") fails :invalid(invalid) and invalid == name
+}
+
+test "the first of a mill's fields that's at fault is refused, and then a mill with no length" {
+  expect read_fields("{house} cap=1 shortest=1") fails :invalid("cap")
+  expect read_fields("{house} longest=1 step=0") fails :missing("shortest")
+  expect read_fields("{house} longest=1 shortest=7000") fails :missing("step")
+  expect read_fields("{house} longest=1 shortest=7000 step=1") fails :invalid("longest")
+  expect read_fields("{house} truk=8000 shortest=7000 step=1") fails :no_length
+  expect read_fields("{house} shortest=2000 step=500 longst=3000") fails :unknown("longst")
 }

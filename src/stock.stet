@@ -1,8 +1,10 @@
 // What the dealer sells, and how it has to be lapped and carried. Lengths are in millimeters.
 
+pub const max_length = 30_000
+
 pub type SheetWidth = Int where 300 <= it <= 2_000
 pub type RibSpacing = Int where 1 <= it <= 2_000
-pub type Length = Int where 1_000 <= it <= 30_000
+pub type Length = Int where 1_000 <= it <= max_length
 
 // A smaller lap was probably meant as centimeters or corrugations.
 pub type SideLap = Int where 20 <= it <= 500
@@ -19,7 +21,7 @@ pub type LengthStep = Int where 1 <= it <= 3_000
 
 // A mill that sells only `shortest`, `shortest` plus `step`, plus two steps, and so on, as far as
 // `longest`. By default, that's as far as any truck allows.
-pub data Mill { shortest: Length, step: LengthStep, longest: Length = 30_000 }
+pub data Mill { shortest: Length, step: LengthStep, longest: Length = max_length }
 
 pub data Stock {
   profile: Profile,
