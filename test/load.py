@@ -11,9 +11,16 @@ HOUSE = "shape=hip length=8000 width=6000 pitch=30 overhang=600"
 SCHOOL = "shape=hip length=30000 width=18000 pitch=25 overhang=600"
 STORE = "shape=gable length=60000 width=40000 pitch=20 overhang=600 truck=3000"
 LARGEST = "shape=hip length=100000 width=100000 pitch=75 overhang=3000 truck=30000"
+MILL = "shortest=3000 step=1"
 
 # Exactly the most pieces that a roof may have, and all of them angled.
 SLOWEST = "shape=hip length=2799 width=2799 pitch=30 overhang=0 sheet=300 rib=1 sidelap=299"
+
+# Each part is short, and every sheet that was started before it has room, but would rise too much.
+SLOWEST_TO_PACK = (
+    "shape=mono length=10299 width=900 pitch=0 overhang=0 sheet=300 rib=1 sidelap=299"
+    " shortest=1000 step=1000"
+)
 
 
 @contextlib.contextmanager
@@ -44,7 +51,7 @@ def ask(client, request):
 def check_largest(port):
     client = connect(port)
     for verb in ("LIST", "CUTS"):
-        for roof in (LARGEST, SLOWEST):
+        for roof in (LARGEST, SLOWEST, SLOWEST_TO_PACK, f"{LARGEST} {MILL}", f"{SLOWEST} {MILL}"):
             reply = ask(client, f"{verb} a {roof}")
             assert reply.startswith("OK a\n") and len(reply) <= 1200, reply
     assert ask(client, f"LIST a {SLOWEST.replace('2799', '2800')}") == "ERR a too-many-sheets\n"

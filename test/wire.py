@@ -1,5 +1,6 @@
 #!/usr/bin/env python3
 """Builds roofs from the real server's replies, and checks them against geometry of its own."""
+import bisect
 import math
 import os
 import random
@@ -8,6 +9,7 @@ import subprocess
 from collections import namedtuple
 
 Piece = namedtuple("Piece", "face x y length left right")
+Part = namedtuple("Part", "length pieces")
 Face = namedtuple("Face", "width height inset")
 TOLERANCE = 1e-6  # for this script's floats, in millimeters
 
@@ -43,15 +45,26 @@ def read_piece(face, place, length, cut=None):
     return Piece(face, *map(int, (*place.split(","), length, left, right)))
 
 
+def read_part(text):
+    length, pieces = text.split(" ", 1)
+    return Part(int(length), [read_piece(*piece.split()) for piece in pieces.split(" + ")])
+
+
+def read_sheet(asked, line):
+    if "shortest" not in asked:
+        part = read_part(line)
+        return part.length, [part]
+    length, parts = line.split(" = ")
+    return int(length), [read_part(part) for part in parts.split(" | ")]
+
+
 def read_sheets(asked):
-    """Returns each sheet's length and pieces, from every page of CUTS."""
+    """Returns each sheet's length and parts, from every page of CUTS."""
     sheets = []
     while True:
         (_, shown, _, count), *lines = ask("CUTS", {**asked, "from": len(sheets) + 1}, 400)
         assert shown == f"{len(sheets) + 1}-{len(sheets) + len(lines)}"
-        for length, *words in lines:
-            parts = " ".join(words).split(" + ")
-            sheets.append((int(length), [read_piece(*part.split()) for part in parts]))
+        sheets += [read_sheet(asked, " ".join(words)) for words in lines]
         if len(sheets) == int(count):
             return sheets
 
@@ -81,12 +94,17 @@ def cover_of(roof):
     return (roof["sheet"] - roof["sidelap"]) // roof["rib"] * roof["rib"]
 
 
+def sold_lengths(roof):
+    most = min(roof.get("longest", roof["truck"]), roof["truck"])
+    return range(roof.get("shortest", 1), most + 1, roof.get("step", 1))
+
+
 def columns_on(roof, face):
     return count_to_span(face.width, roof["sheet"], roof["sheet"] - cover_of(roof))
 
 
 def courses_on(roof, face):
-    return count_to_span(face.height, roof["truck"], roof["endlap"])
+    return count_to_span(face.height, sold_lengths(roof)[-1], roof["endlap"])
 
 
 def top_of(face, x):
@@ -133,8 +151,43 @@ def check_nothing_spare(roof, face, pieces):
         assert column[-1].y + column[-1].length < highest + 4
 
 
+def check_courses(roof, face, pieces):
+    """Starts a mill's courses at its shortest, and lengthens each in turn until they reach."""
+    sold = sold_lengths(roof)
+    courses = [sold[0]] * courses_on(roof, face)
+    short_by = face.height - TOLERANCE + (len(courses) - 1) * roof["endlap"] - sum(courses)
+    for turn in range(math.ceil(short_by / sold.step)):
+        courses[turn % len(courses)] += sold.step
+    for start in {piece.x for piece in pieces}:
+        *lower, top = sorted(piece for piece in pieces if piece.x == start)
+        assert [piece.length for piece in lower] == courses[: len(lower)]
+        assert not lower or top.y + top.length - lower[-1].y > sold[-1]
+
+
+def check_packing(roof, sheets):
+    """Places the parts' lengths again, as NOTES.md says, and expects the same sheets."""
+    sold = sold_lengths(roof)
+
+    def ordered(lengths):
+        return sold[bisect.bisect_left(sold, sum(lengths))]
+
+    model = []
+    for length in sorted((part.length for _, parts in sheets for part in parts), reverse=True):
+        rises = [
+            (ordered([*held, length]) - ordered(held), at)
+            for at, held in enumerate(model if length < roof["shortest"] else [])
+            if len(held) < 4 and sum(held) + length <= sold[-1]
+        ]
+        if rises and min(rises)[0] < roof["shortest"]:
+            model[min(rises)[1]].append(length)
+        else:
+            model.append([length])
+    cut = [(length, [part.length for part in parts]) for length, parts in sheets]
+    assert cut == [(ordered(held), held) for held in model]
+
+
 def check_cutting(roof, length, pieces):
-    assert max(piece.length for piece in pieces) <= length <= roof["truck"]
+    assert max(piece.length for piece in pieces) <= length <= sold_lengths(roof)[-1]
     if len(pieces) == 1:
         assert length == pieces[0].length
     else:
@@ -149,7 +202,9 @@ def check_cutting(roof, length, pieces):
 def laid_area(roof, face, piece):
     """Steel that only covers a slope's rounding, up to a whole millimeter, isn't waste."""
     face = face._replace(height=math.ceil(face.height - TOLERANCE))
-    strips = 50
+    edges = (piece.x, piece.x + roof["sheet"])
+    is_level = all(top_of(face, x) >= min(piece.y + piece.length, face.height) for x in edges)
+    strips = 1 if is_level else 50
     strip = min(roof["sheet"], face.width - piece.x) / strips
     tops = (top_of(face, piece.x + (i + 0.5) * strip) for i in range(strips))
     return strip * sum(min(max(top - piece.y, 0), piece.length) for top in tops)
@@ -180,6 +235,7 @@ def check_list(roof, lines, needed, laid):
     lots = [tuple(map(int, lot.split("x"))) for lot in lines["sheets"]]
     ordered = sorted(length for count, length in lots for _ in range(count))
     assert len(ordered) == len(needed) and ordered[-1] <= roof["truck"]
+    assert all(length in sold_lengths(roof) for _, length in lots)
     assert {length for _, length in lots} <= set(needed)
     assert ordered == [min(length for _, length in lots if length >= wanted) for wanted in needed]
     assert int(lines.get("grouped", [0])[0]) == sum(ordered) - sum(needed)
@@ -201,6 +257,9 @@ def check_roof(asked):
     if roof["rib"] + roof["sidelap"] > roof["sheet"]:
         assert send("LIST", asked, 0) == b"ERR t no-cover\n"
         return "no-cover"
+    if not sold_lengths(roof):
+        assert send("LIST", asked, 0) == b"ERR t no-length\n"
+        return "no-length"
 
     faces, _ = measure(roof)
     if sum(columns_on(roof, face) * courses_on(roof, face) for face in faces.values()) > 10_000:
@@ -208,13 +267,18 @@ def check_roof(asked):
         return "too-many-sheets"
 
     sheets = read_sheets(asked)
-    pieces = [piece for _, cut in sheets for piece in cut]
+    parts = [part for _, cut in sheets for part in cut]
+    pieces = [piece for part in parts for piece in part.pieces]
     for name, face in faces.items():
         on_face = [piece for piece in pieces if piece.face == name]
         check_cover(roof, face, on_face)
         check_nothing_spare(roof, face, on_face)
-    for length, cut in sheets:
-        check_cutting(roof, length, cut)
+        if "shortest" in roof:
+            check_courses(roof, face, on_face)
+    for part in parts:
+        check_cutting(roof, *part)
+    if "shortest" in roof:
+        check_packing(roof, sheets)
     needed = sorted(length for length, _ in sheets)
     laid = sum(laid_area(roof, faces[piece.face], piece) for piece in pieces)
     lists = [{name: words for name, *words in ask("LIST", asked, size)} for size in (0, 400)]
@@ -268,21 +332,44 @@ def any_roof(rng):
     }
 
 
+def any_mill(rng):
+    shortest = rng.choice([1000, 1000, 2000, rng.randint(1000, 4000), rng.randint(1000, 30_000)])
+    step = rng.choice([1, 10, 100, 500, 3000, rng.randint(1, 3000)])
+    near = min(shortest + rng.randint(0, 3000), 30_000)
+    longest = rng.choice([shortest, near, near, rng.randint(1000, 30_000), 30_000])
+    return {"shortest": shortest, "step": step, **rng.choice([{}, {"longest": longest}])}
+
+
 def check_random_roofs():
     rng = random.Random(1)
+    roofs = [draw(rng) for draw in (random_roof, any_roof) for _ in range(300)]
+    outcomes = {"exact", "grouped", "no-cover", "too-many-sheets"}
+    assert outcomes_of(roofs) == outcomes
+    assert outcomes_of({**roof, **any_mill(rng)} for roof in roofs) == outcomes | {"no-length"}
+
+
+def outcomes_of(roofs):
     outcomes = set()
-    for asked in [draw(rng) for draw in (random_roof, any_roof) for _ in range(300)]:
+    for asked in roofs:
         try:
             outcomes.add(check_roof(asked))
         except AssertionError as error:
             raise AssertionError(asked) from error
-    assert outcomes == {"exact", "grouped", "no-cover", "too-many-sheets"}, outcomes
+    return outcomes
 
 
 def check_long_thin_roof():
     """Its slope is rounded up by nearly a millimeter in 378, which shows in its waste."""
     roof = {"shape": "hip", "length": 500, "width": 12_637, "pitch": 0.9, "overhang": 127}
     assert check_roof({**roof, "profile": "box", "rib": 39, "turn": "yes"}) == "exact"
+
+
+def check_grouped_for_mills():
+    """A mill has few lengths, so random roofs are seldom grouped."""
+    hall = {"shape": "hip", "length": 41_300, "width": 30_000, "pitch": 25, "overhang": 600}
+    for shortest, step in ((1000, 10), (1003, 7), (1250, 1)):
+        mill = {"shortest": shortest, "step": step}
+        assert check_roof({**hall, "profile": "box", **mill}) == "grouped"
 
 
 def check_too_long():
@@ -302,6 +389,7 @@ def main():
             client.connect(("127.0.0.1", port))
             check_too_long()
             check_long_thin_roof()
+            check_grouped_for_mills()
             check_random_roofs()
         finally:
             server.terminate()
