@@ -64,14 +64,17 @@ fn sheet_for(part: Part, length: Int) -> Sheet {
 // would be `shortest` long, so the rise has to be less than that.
 fn best_sheet(part: Part, sheets: [Sheet], mill: Mill, longest: Int) -> Int? {
   if part.length >= mill.shortest { return none }
-  var best: Int? = none, least_rise: Int = mill.shortest
+
+  // This may look at 10,000 sheets for each part. A rise is a whole number of steps, so keeping
+  // the most that would still do lets it pass over a sheet without dividing.
+  var best: Int? = none, most_rise = (mill.shortest - 1) / mill.step * mill.step
   for at, sheet in sheets {
     used = sheet.used + part.length
-    if used > longest or sheet.parts.size >= max_parts { continue }
-    rise = mill.round_up(used) - sheet.length
-    if rise < least_rise {
+    if used <= min(sheet.length + most_rise, longest) and sheet.parts.size < max_parts {
+      rise = mill.round_up(used) - sheet.length
+      if rise == 0 { return at }
       best = at
-      least_rise = rise
+      most_rise = rise - mill.step
     }
   }
 
