@@ -35,14 +35,17 @@ fn heading(id: Str, first: Int, last: Int, count: Int) -> Text {
 }
 
 fn sheet_line(sheet: Sheet, stock: Stock) -> Text {
+  proved require 1 <= sheet.parts.size <= 4
+
   claim result == spelled_sheet(sheet, stock)
+  claim result.size <= 247 * sheet.parts.size + 21
 
   parts = sheet.parts.map(part_text).join(" | ")
   if stock.mill is none { "{parts}\n" } else { "{sheet.length} = {parts}\n" }
 }
 
 fn part_text(part: Part) -> Text {
-  claim result == spelled_part(part)
+  claim result == spelled_part(part) and result.size <= 244
 
   text = "{part.length} {piece_text(part.piece)}"
   if part.offcut is some(offcut) { "{text} + {piece_text(offcut)}" } else { text }

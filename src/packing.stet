@@ -28,6 +28,11 @@ pub spec fn times_cut(sheets: [Sheet], piece: Piece) -> Int {
   sheets.sum(sheet => cutting.times_cut(sheet.parts, piece))
 }
 
+// The length that's ordered for a sheet of which this much is used.
+spec fn ordered(used: Int, mill: Mill) -> Int {
+  mill.shortest + max(used - mill.shortest, 0).ceil_div(mill.step) * mill.step
+}
+
 // The sheets are in the order that they were started.
 pub fn pack(parts: [Part], stock: Stock) -> List<Sheet> {
   proved require every part in parts { cutting.is_usable(part, stock) }
@@ -37,39 +42,106 @@ pub fn pack(parts: [Part], stock: Stock) -> List<Sheet> {
 
   // Sharing never buys more steel than a sheet for each part would.
   claim if stock.mill is some(mill) {
-    result.sum(sheet => sheet.length) <= parts.sum(part => mill.round_up(part.length))
+    result.sum(sheet => sheet.length) <= parts.sum(part => ordered(part.length, mill))
   }
 
-  mill = stock.mill else return parts.map(part => sheet_for(part, part.length))
+  mill = stock.mill else return parts.map(part => sheet_for(part, stock))
   var waiting = parts.sorted_by(part => part.length), sheets = List<Sheet>()
   while waiting.pop() is some(part) {
-    if best_sheet(part, sheets, mill, stock.longest_sheet()) is some(at) {
-      edit sheet = sheets[at]
-      sheet.used += part.length
-      sheet.length = mill.round_up(sheet.used)
-      sheet.parts.push(part)
-    } else {
-      sheets.push(sheet_for(part, mill.round_up(part.length)))
+    invariant every other in waiting { cutting.is_usable(other, stock) }
+    invariant every sheet in sheets { is_usable(sheet, stock) and is_shortest(sheet, stock) }
+    invariant every sheet in sheets { sheet.length == ordered(sheet.used, mill) }
+    invariant every piece: Piece {
+      times_cut(sheets, piece) + cutting.times_cut(waiting, piece)
+        == cutting.times_cut(parts, piece)
     }
+
+    invariant sheets.sum(sheet => sheet.length) + waiting.sum(other => ordered(other.length, mill))
+      <= parts.sum(other => ordered(other.length, mill))
+
+    place(part, edit sheets, stock, mill)
   }
 
   sheets
 }
 
-fn sheet_for(part: Part, length: Int) -> Sheet {
-  Sheet { length, used: part.length, parts: [part] }
+fn place(part: Part, edit sheets: List<Sheet>, stock: Stock, mill: Mill) {
+  proved require stock.mill == mill and cutting.is_usable(part, stock)
+  proved require every sheet in sheets { is_usable(sheet, stock) and is_shortest(sheet, stock) }
+  proved require every sheet in sheets { sheet.length == ordered(sheet.used, mill) }
+
+  claim every sheet in sheets { is_usable(sheet, stock) and is_shortest(sheet, stock) }
+  claim every sheet in sheets { sheet.length == ordered(sheet.used, mill) }
+  claim every piece: Piece {
+    times_cut(sheets, piece) == times_cut(old sheets, piece) + cutting.times_cut([part], piece)
+  }
+
+  claim sheets.sum(sheet => sheet.length)
+    <= (old sheets).sum(sheet => sheet.length) + ordered(part.length, mill)
+
+  if best_sheet(part, sheets, mill, stock.longest_sheet()) is some(at) {
+    sheets[at].add(part, stock)
+  } else {
+    sheets.push(sheet_for(part, stock))
+  }
 }
 
-// The first of the sheets whose length rises least if the part joins it. A short part's own sheet
-// would be `shortest` long, so the rise has to be less than that.
+fn sheet_for(part: Part, stock: Stock) -> Sheet {
+  proved require cutting.is_usable(part, stock)
+
+  claim is_usable(result, stock) and is_shortest(result, stock)
+  claim result.parts == [part] and result.used == part.length
+  claim result.length == stock.sheet_to_hold(part.length)
+
+  Sheet { length: stock.sheet_to_hold(part.length), used: part.length, parts: [part] }
+}
+
+fn Sheet.add(edit self, part: Part, stock: Stock) {
+  proved require is_usable(self, stock) and cutting.is_usable(part, stock)
+  proved require stock.mill is not none and @parts.size < 4
+  proved require @used + part.length <= stock.longest_sheet()
+
+  claim is_usable(self, stock) and is_shortest(self, stock)
+  claim @parts == old @parts + [part]
+  claim @length == stock.sheet_to_hold(old @used + part.length)
+
+  @used += part.length
+  @length = stock.sheet_to_hold(@used)
+  @parts.push(part)
+}
+
+// How much longer the sheet would be ordered if the part joined it. It's none if the part may not.
+// A short part's own sheet would be `shortest` long, so the rise has to be less than that.
+spec fn rise_for(part: Part, sheet: Sheet, mill: Mill, longest: Int) -> Int? {
+  used = sheet.used + part.length
+  rise = ordered(used, mill) - sheet.length
+  has_room = sheet.parts.size < 4 and used <= longest
+  if has_room and part.length < mill.shortest and rise < mill.shortest { rise } else { none }
+}
+
+// The first of the sheets whose length rises least, if the part may join any.
 fn best_sheet(part: Part, sheets: [Sheet], mill: Mill, longest: Int) -> Int? {
+  proved require part.length >= 1
+  proved require every sheet in sheets { sheet.length == ordered(sheet.used, mill) }
+
+  claim is_best(result, part, sheets, mill, longest)
+
   if part.length >= mill.shortest { return none }
 
   // This may look at 10,000 sheets for each part. A rise is a whole number of steps, so keeping
   // the most that would still do lets it pass over a sheet without dividing.
   var best: Int? = none, most_rise = (mill.shortest - 1) / mill.step * mill.step
   for at, sheet in sheets {
+    invariant is_best(best, part, sheets[..at], mill, longest)
+    invariant most_rise >= 0 and most_rise % mill.step == 0
+    invariant if best is some(chosen) {
+      rise_for(part, sheets[chosen], mill, longest) == most_rise + mill.step
+    } else {
+      most_rise < mill.shortest <= most_rise + mill.step
+    }
+
     used = sheet.used + part.length
+    proof whole_steps(sheet.used, used, most_rise, mill)
     if used <= min(sheet.length + most_rise, longest) and sheet.parts.size < max_parts {
       rise = mill.round_up(used) - sheet.length
       if rise == 0 { return at }
@@ -79,4 +151,24 @@ fn best_sheet(part: Part, sheets: [Sheet], mill: Mill, longest: Int) -> Int? {
   }
 
   best
+}
+
+spec fn is_best(best: Int?, part: Part, sheets: [Sheet], mill: Mill, longest: Int) -> Bool {
+  chosen = best else return every sheet in sheets { rise_for(part, sheet, mill, longest) is none }
+  0 <= chosen < sheets.size
+    and rise_for(part, sheets[chosen], mill, longest) is some(least)
+    and every at, sheet in sheets {
+      if rise_for(part, sheet, mill, longest) is some(rise) {
+        least < rise or (least == rise and chosen <= at)
+      }
+    }
+}
+
+// A sheet that's used further rises by whole steps, and by no more of them than it has to.
+proof fn whole_steps(before: Int, after: Int, most: Int, mill: Mill) {
+  require before <= after, most >= 0, most % mill.step == 0
+
+  spec rise = ordered(after, mill) - ordered(before, mill)
+  claim rise >= 0 and rise % mill.step == 0
+  claim if after <= ordered(before, mill) + most { rise <= most } else { rise >= most + mill.step }
 }

@@ -76,6 +76,18 @@ pub fn Stock.longest_sheet(self) -> Length {
   mill.length_at((min(mill.longest, @truck) - mill.shortest) / mill.step)
 }
 
+// The shortest sheet that can be ordered and is at least this long.
+pub fn Stock.sheet_to_hold(self, length: Int) -> Int {
+  proved require length <= @longest_sheet()
+
+  claim is_sold(result, self) and result >= length
+  claim every other: Int {
+    if is_sold(other, self) and other >= length { other >= result }
+  }
+
+  if @mill is some(mill) { mill.round_up(length) } else { length }
+}
+
 // The length that's this many steps above the shortest.
 pub fn Mill.length_at(self, steps: Int) -> Int { @shortest + steps * @step }
 
