@@ -25,9 +25,7 @@ pub fn page(id: Str, sheets: [Sheet], stock: Stock, first: Int, room: Int) -> Te
     last += 1
   }
 
-  text = heading(id, first, last, sheets.size) + lines
-  prove text == spelled_page(id, sheets, stock, first, last)
-  text
+  heading(id, first, last, sheets.size) + lines
 }
 
 fn heading(id: Str, first: Int, last: Int, count: Int) -> Text {

@@ -133,6 +133,8 @@ fn best_sheet(part: Part, sheets: [Sheet], mill: Mill, longest: Int) -> Int? {
   var best: Int? = none, most_rise = (mill.shortest - 1) / mill.step * mill.step
   for at, sheet in sheets {
     invariant is_best(best, part, sheets[..at], mill, longest)
+
+    // `most_rise` is the last whole step that's under the rise to beat.
     invariant most_rise >= 0 and most_rise % mill.step == 0
     invariant if best is some(chosen) {
       rise_for(part, sheets[chosen], mill, longest) == most_rise + mill.step
