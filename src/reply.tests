@@ -327,3 +327,11 @@ test "places are counted with the longest sold length" {
   barn = "LIST a shape=gable length=20000 width=6000 pitch=30 overhang=600"
   expect workload(barn) == :small and workload("{barn} {mill}") == :medium
 }
+
+test "a line of four pairs may need padding, and 400 bytes is enough" {
+  text = "CUTS a shape=hip length=2500 width=2500 pitch=9 overhang=0 shortest=6000 step=1"
+  expect ask(text) == "ERR a pad\n"
+
+  line = line_of(padded(text), "6000")
+  expect line.count(" | ") == 3 and line.count(" + ") == 4
+}
