@@ -1,6 +1,6 @@
 # Sheets for This Roof
 
-A stateless UDP server that turns a few roof measurements into a list of sheet lengths. It unfolds the roof into flat faces, lays overlapping sheets across them, and cuts two angled pieces from one sheet where the ribs and the paint allow.
+A stateless UDP server that turns a few roof measurements into a list of sheet lengths. It unfolds the roof into flat faces, lays overlapping sheets across them, and cuts two angled pieces from one sheet where the ribs and the paint allow. It can keep to the lengths that a mill sells.
 
     stet build
     tmp/main --listen 127.0.0.1:9000
@@ -19,7 +19,7 @@ The reply is:
     ridge 13x2000
     m2 roof=76.5 bought=88.2 waste=0.7
 
-That's eight sheets of 4,770 mm, and so on. Each is 870 mm wide, and is laid 760 mm from the last. `waste` is the sheet steel that's cut away, so it doesn't include laps. No shortest sheet is assumed, so a list may hold very short ones, even under 100 mm.
+That's eight sheets of 4,770 mm, and so on. Each is 870 mm wide, and is laid 760 mm from the last. `waste` is the sheet steel that's cut away, so it doesn't include laps. Unless the request gives its mill's lengths, no shortest sheet is assumed, so a list may hold very short ones, even under 100 mm.
 
 **If you run the server,** know that it limits no sender, so a flood can crowd out dealers. A firewall is the place to stop that. About 20 requests a second can crowd out the largest roofs, 1,000 a second those the size of a school, and 10,000 a second everyone.
 
@@ -41,10 +41,13 @@ A request is one datagram of at most 1,500 bytes. It has `LIST` or `CUTS`, an id
 | `turn` | whether the ribs still match when a sheet is turned end for end | `yes`, `no` | `yes`, or `no` |
 | `endlap` | the least overlap up the slope, and between ridge pieces | 50 to 500 | 150 |
 | `cap` | a ridge piece's length, if the truck can carry it | 1000 to 30000 | 2000 |
+| `shortest` | the shortest sheet that the mill sells | 1000 to 30000 | any length is sold |
+| `step` | from one sold length to the next | 1 to 3000 | required with `shortest` |
+| `longest` | the mill sells no sheet longer than this | 1000 to 30000 | as `truck` allows |
 
 The defaults are typical figures, and no mill's own.
 
-**Nothing is converted.** An overhang or a lap that's too small to be millimeters, such as `overhang=2` for feet or `endlap=15` for centimeters, is refused as `invalid`. A slip that stays inside the ranges can't be caught: `overhang=120` meant as centimeters, or `rib=3` meant as inches, gets a list for that many millimeters.
+**Nothing is converted.** An overhang or a lap that's too small to be millimeters, such as `overhang=2` for feet or `endlap=15` for centimeters, is refused as `invalid`. A slip that stays inside the ranges can't be caught: `overhang=120` or `step=50` meant as centimeters, or `rib=3` meant as inches, gets a list for that many millimeters.
 
 **Pad a request with spaces to 400 bytes,** as `ask` does. A reply is at most 1,200 bytes, and at most three times the size of its request, so that a forged sender can't use the server to flood someone. If a list doesn't fit, similar lengths are rounded up together, and a last line such as `grouped +1870` says how many millimeters that added in all.
 
@@ -55,6 +58,7 @@ A refusal is `ERR`, the id and a reason. A datagram with no verb and id gets no 
 | `missing NAME`, `invalid NAME`, `repeated NAME`, `unknown NAME` | that field is at fault |
 | `malformed` | a word isn't `name=value` |
 | `no-cover` | `rib` and `sidelap` add up to more than `sheet` |
+| `no-length` | `shortest` is more than `longest` or `truck` |
 | `too-many-sheets` | the faces' columns times their courses come to over 10,000 |
 | `pad` | the request was too short for its reply |
 
@@ -76,23 +80,48 @@ A line has the sheet's length, and one or two pieces. If the list was grouped, u
 - The piece after `+` comes from the offcut. Turn that end for end with its paint still up, and measure from the sheet's other square end.
 - Shared sheets are measured for shears. A cut has no width, so two pieces may meet on one line, and a grinder would leave each a little short.
 
+## Only the lengths that a mill sells
+With `shortest` and `step`, the list can be ordered as it stands. The *sold lengths* are `shortest`, `shortest` plus `step`, plus two steps, and so on, as far as both `longest` and `truck` allow. `step` or `longest` without `shortest` gets `missing shortest`. For a shop that stocks 2, 2.5 and 3 m:
+
+    house='shape=hip length=8000 width=6000 pitch=30 overhang=600 profile=box'
+    ask LIST k9 $house shortest=2000 step=500 longest=3000
+
+The reply is:
+
+    OK k9
+    profile box sheet=1070 cover=1000
+    sheets 8x3000 24x2500 8x2000
+    ridge 13x2000
+    m2 roof=76.5 bought=107.0 waste=22.7
+
+Slopes are split into courses of sold lengths, and short parts share a sheet. A *part* is what would otherwise be a sheet, with its one piece or its pair. A sheet holds one to four, end to end, and is ordered at the shortest sold length that holds them. **Sharing saves steel, but doesn't promise the least possible.** NOTES.md has the rules. `bought` and `waste` count all of the steel that's ordered, and `grouped` counts only what grouping added to that. Ridge pieces still go by `cap` and `truck`.
+
+A line of `CUTS` then has the ordered length, ` = `, and the sheet's parts with ` | ` between them. Each part is written like one of the lines above:
+
+    3000 = 2541 front 7000,0 2541 2541/1305 | 231 front 9000,0 231 231/-1004
+    2500 = 2391 front 1000,0 2391 1155/2391
+
+First cut each part off square at its length, and then treat it as a sheet of its own. No part is turned in order to share, so `turn=no` doesn't prevent it. Parts may fill a sheet exactly, with nothing allowed for a cut's width. The heading and `from` count sheets, in the order that they were started.
+
 ## What's proved
 The proofs run from a datagram's bytes to the text that's sent back. They cover every request on which the server doesn't panic, and a panic sends nothing.
 
 **The request**
 - A request is only accepted if every measurement is there, every word is a known field, and no two words disagree. Each value is used as it was written, and a field that's left out gets the default in the table above.
 - A request with an overhang of 1 to 99, an end lap under 50 or a side lap under 20 is refused.
-- A `LIST` and every page of `CUTS` for the same fields are about the same sheets, planned for that roof and that truck.
+- A `LIST` and every page of `CUTS` for the same fields are about the same sheets, planned for that roof, that truck and that mill.
 
 **The sheets**
 - The pieces cover the roof that was asked for, overhang included, to the millimeter. No joint overlaps by less than the side lap or end lap that was asked for. Columns are a whole number of ribs apart.
-- Every piece is cut from exactly one sheet. Two pieces that share a sheet don't share any steel when both have their paint up, and no sheet is shared unless its ribs can be turned.
+- Every piece is cut from exactly one sheet. The two pieces of a pair don't share any steel when both have their paint up, and no pieces are paired unless their ribs can be turned.
+- A sheet has one part, or up to four if the request gives sold lengths, and they fit in it end to end. It's the shortest sheet that can be ordered and holds them. Sharing never takes more steel than a sold length for each part would.
 - The ridge and each hip get enough ridge pieces to span them with their end laps. None is spare, once a hip's length has been rounded up.
 - No sheet or ridge piece is too long for the truck.
 
 **The reply**
 - The `sheets` line lists those sheets and no others, and the `ridge` line lists those ridge pieces. Grouping takes each sheet up to the shortest listed length that's long enough, and every listed length is one that some sheet needs. A list that fits isn't grouped.
-- A page of `CUTS` begins at the sheet that was asked for, and gives the length, pieces and cuts of just the sheets that its heading names.
+- Every sheet on a list, grouped or not, is a length that the mill sells and the truck carries.
+- A page of `CUTS` begins at the sheet that was asked for, and gives the length, parts, pieces and cuts of just the sheets that its heading names.
 - A request that's accepted and is padded to 400 bytes gets its answer, unless it has too many sheets or `from` names no sheet. A shorter one may be told to pad.
 - A request gets at most one reply, which goes to its sender and depends on the request alone. Once it's been received, only a roof whose columns times courses come to over 200 can go without one, since those take turns.
 - A roof that takes turns goes unanswered only if it's refused a place in its line, or its wait of 2 seconds for a turn runs out, or the server is told to stop. Any answer that it gets is the one that an idle server gives.
@@ -100,7 +129,7 @@ The proofs run from a datagram's bytes to the text that's sent back. They cover 
 **Where the proofs stop**
 - A slope's length comes from a table with a factor for each pitch, and the proofs take that table as given. A test checks in exact arithmetic that none of the 751 is too small.
 - What a pitch's digits mean is left to the standard library. So is refusing a place only when a line is full, and timing a wait.
-- src/meaning.stet, src/cover.stet, src/ridge.stet and src/protocol.stet define a request, a roof and a reply for the claims. They're only as right as they read.
+- src/meaning.stet, src/cover.stet, src/ridge.stet and src/protocol.stet define a request, a roof and a reply for the claims, and the spec functions in src/stock.stet, src/cutting.stet and src/packing.stet define a sold length, a part and a sheet. They're only as right as they read.
 
 ## What's checked at run time
 A reply's size is checked on every call, against 1,200 bytes and three times its request. It's proved that nothing is sent without that check.
@@ -110,10 +139,12 @@ A reply's size is checked on every call, against 1,200 bytes and three times its
 - The `m2` and `grouped` lines, and that `cover` is the distance between the columns.
 - That no more pieces are laid than the roof needs, that none is longer than it has to be, and that the ridge pieces are no more than hips 2 mm longer would take.
 - That any offcuts are reused, and that grouping stops as soon as a list fits. The proofs would allow a sheet for every piece, and a list that's too long being grouped into one length.
+- That a mill's courses have the least total, differ by one step at most and have the longer ones nearer the eave.
+- That parts are placed from the longest down, each on the sheet that NOTES.md says. The search for that sheet is proved, but the proofs would allow its answer to be ignored.
 - Counting a roof's columns and courses, which decides `too-many-sheets` and whether it takes turns.
 - That each size of roof joins its own line, that the lines hold 128 and 256, and that turns come round.
 - Receiving datagrams, and that a flood of roofs that take turns doesn't hold up a house.
 
-test/wire.py asks the real server about 600 random roofs, drawn from every field's range. It rebuilds each that's answered, and checks it against geometry of its own.
+test/wire.py asks the real server about 600 random roofs, drawn from every field's range, and about each again with a random mill. It rebuilds each that's answered, and checks it against geometry, courses and sharing of its own.
 
-Pairing offcuts and grouping lengths both save steel, but neither promises the least possible.
+Pairing offcuts, sharing sheets and grouping lengths all save steel, but none promises the least possible.

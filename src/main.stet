@@ -18,9 +18,9 @@ claim never uses Udp.reply except [Udp.reply]
 
 const max_request_size = 1500
 
-// A medium roof can take two milliseconds, and a large one a tenth of a second and a megabyte. So
-// those take turns, or a flood of them would hold up every house and fill the memory. Each size has
-// a line of its own, so that a school doesn't wait behind a flood of warehouses.
+// A medium roof can take two milliseconds, and a large one a tenth of a second and a few megabytes.
+// So those take turns, or a flood of them would hold up every house and fill the memory. Each size
+// has a line of its own, so that a school doesn't wait behind a flood of warehouses.
 shared port MediumTurn = Semaphore
 shared port LargeTurn = Semaphore
 const max_wait_for_turn = 2s
