@@ -1,7 +1,8 @@
 # Notes
 
 ## Open questions about the spec
-None.
+1. **May a rise's sheets stop short of the ridge?** The ticket asks for the nearest tenth of a degree, but a pitch that's rounded down can give sheets that don't cover the roof that was measured, against rule 1. On a gable 6 m wide with `overhang=600`, `rise=1735` is 30.04 degrees, and the sheets for 30.0 are 2 mm short. With `rise=11157` they're 44 mm short. Rule 1 is kept, so just those roofs get the next tenth up, here `pitch 30.1` and `pitch 75.0`.
+2. **Is "steeper than 75 degrees" judged before rounding?** It's taken to be, so on that gable `rise=11197`, which is 75.001 degrees, is refused.
 
 ## Rules that must always hold
 1. The sheets that I'm told to buy cover every face of my roof, with at least the overlap that I asked for.
@@ -15,10 +16,15 @@ None.
 9. My roof goes unanswered only if its line is full or it has waited 2 seconds, and any answer that I get is the one that an idle server gives.
 10. Every sheet on my list, grouped or not, is a length that my mill sells and my truck carries.
 11. Every piece of my roof is cut from exactly one sheet, and the parts that share a sheet fit in it end to end.
+12. The pitch that my list shows is the one that its sheets and cuts were worked out from.
+13. A request without `rise` gets the reply that it got before there was such a field.
 
 ## Other rules
 - Upside down means painted side down. An offcut may be turned end for end, but only if its profile's ribs are the same both ways.
 - Every building is rectangular, so no roof has a valley.
+- A rise gets the nearest tenth of a degree, unless that pitch's slope, rounded up to a whole millimeter, is shorter than the measured roof's from eave to ridge. Then it gets the next tenth up. So a rise's pitch can depend on the overhang, but never on the sheets, the truck or the mill.
+- `pitch-and-rise` and `invalid rise` are decided after `width` and before `overhang`. A malformed word or a repeated field is still refused first.
+- The `pitch` line counts toward a reply's size, so a list that only just fits with `pitch` may be grouped further with `rise`.
 - Columns start flush with each face's left corner, and every piece is a sheet's full width.
 - The longest sheet is the longest sold length, or the truck's length if a request names no sold lengths. It limits courses and pairs of angled pieces, but not ridge pieces.
 - A slope that's too long for the longest sheet is split into as few courses as will do, at the same heights across the face. A column whose remainder fits in the longest sheet isn't split again. Every end lap is exactly `endlap`, and a column's top piece is only as long as it needs to be.
