@@ -1,0 +1,28 @@
+// Works out a roof's pitch from how far its ridge stands above its walls.
+import ./pitch { Pitch }
+import ./roof { Shape }
+
+// One of 1 to 99 was probably meant as meters, feet or centimeters.
+pub type Rise = Int where it == 0 or 100 <= it <= 30_000
+
+// Twice the level distance over which a rise is reached, so that it's a whole number.
+pub fn span_of(shape: Shape, length: Int, width: Int) -> Int {
+  match shape {
+    :mono => 2 * width
+    :gable => width
+    :hip => min(length, width)
+  }
+}
+
+// The tangent of 75 degrees is 2 + √3, so this is exact.
+pub fn is_too_steep(rise: Rise, span: Int) -> Bool {
+  excess = 2 * (rise - span)
+  excess > 0 and excess * excess > 3 * span * span
+}
+
+pub fn nearest_pitch(rise: Rise, span: Int) -> Pitch {
+  require not is_too_steep(rise, span)
+
+  tenths = F64(2 * rise).atan2(F64(span)).to_degrees() * 10.0
+  tenths.round().to_int(0, 750) else panic("it's no steeper than 75 degrees")
+}
