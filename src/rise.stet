@@ -1,6 +1,6 @@
 // Works out a roof's pitch from how far its ridge stands above its walls.
 import ./pitch { Pitch }
-import ./roof { Shape }
+import ./roof { Roof, Shape }
 
 // One of 1 to 99 was probably meant as meters, feet or centimeters.
 pub type Rise = Int where it == 0 or 100 <= it <= 30_000
@@ -25,4 +25,23 @@ pub fn nearest_pitch(rise: Rise, span: Int) -> Pitch {
 
   tenths = F64(2 * rise).atan2(F64(span)).to_degrees() * 10.0
   tenths.round().to_int(0, 750) else panic("it's no steeper than 75 degrees")
+}
+
+// A pitch that was rounded down may leave the sheets short of the ridge that was measured. Then it
+// takes the next tenth, which is steeper than the real roof.
+pub fn steepened_to_cover(roof: Roof, rise: Rise) -> Roof {
+  if reaches_ridge(roof, rise) { return roof }
+  steeper = Roof { ..roof, pitch: roof.pitch + 1 }
+  if not reaches_ridge(steeper, rise) { panic("the nearest pitch is within a tenth") }
+  steeper
+}
+
+// The measured slope is the hypotenuse over the walls, carried on out to the eaves. Both sides are
+// squared, so nothing is rounded.
+fn reaches_ridge(roof: Roof, rise: Rise) -> Bool {
+  added = 2 * roof.overhang
+  walls = i128(span_of(roof.shape, roof.length, roof.width))
+  eaves = i128(span_of(roof.shape, roof.length + added, roof.width + added))
+  needed = eaves * eaves * (walls * walls + 4 * rise * rise)
+  roof.faces().all(face => walls * walls * 4 * face.height * face.height >= needed)
 }

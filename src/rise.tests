@@ -32,3 +32,51 @@ test "a rise lies between those of the pitches half a tenth to either side" (
     < F64(2 * rise) / F64(span)
     < (degrees + 0.05).to_radians().tan()
 }
+
+const house = Roof { shape: :gable, length: 8000, width: 6000, pitch: 0, overhang: 600 }
+
+fn with_rise(roof: Roof, rise: Rise) -> Roof {
+  span = span_of(roof.shape, roof.length, roof.width)
+  steepened_to_cover(Roof { ..roof, pitch: nearest_pitch(rise, span) }, rise)
+}
+
+test "a pitch that was rounded down is kept only if its slope reaches the ridge" {
+  (rise, pitch) = each(
+    (100, 19),      // 1.909 degrees takes 3,601.999 mm, and 1.9 gives 3,602.
+    (1732, 300),    // This is rounded up.
+    (1733, 301),    // 30.014 degrees takes 4,157.5 mm, and 30.0 gives 4,157.
+    (11_157, 750),  // 74.9497 degrees takes 13,864 mm, and 74.9 gives 13,820.
+  )
+
+  expect with_rise(Roof { ..house, shape: each(Shape.gable, Shape.hip) }, rise).pitch == pitch
+}
+
+// A run of 1,200 mm and a rise of 500 make 22.62 degrees, and a slope of exactly 1,300 mm.
+test "a slope that ends exactly at the ridge reaches it" {
+  shed = Roof { shape: :mono, length: 500, width: 1200, pitch: 0, overhang: 0 }
+  expect with_rise(shed, 500).pitch == 226
+}
+
+fn falls_short(roof: Roof, rise: Rise) -> Bool {
+  (run, overhang) = match roof.shape {
+    :mono => (F64(roof.width), F64(2 * roof.overhang))
+    :gable => (F64(roof.width) / 2.0, F64(roof.overhang))
+    :hip => (F64(min(roof.length, roof.width)) / 2.0, F64(roof.overhang))
+  }
+
+  slope = F64(rise).hypot(run) * (run + overhang) / run
+  roof.faces().any(face => F64(face.height) < slope - 1e-9)
+}
+
+test "every rise is covered, and only one that would fall short leaves the nearest pitch" {
+  (length, width) = each((500, 500), (8000, 6001), (4999, 9000), (100_000, 100_000))
+  roof = Roof { shape: each(Shape.all), length, width, pitch: 0, overhang: each(0, 600, 3000) }
+  span = span_of(roof.shape, length, width)
+  for rise in 100..=30_000 {
+    if is_too_steep(rise, span) { break }
+    nearest = Roof { ..roof, pitch: nearest_pitch(rise, span) }
+    raised = with_rise(roof, rise)
+    expect not falls_short(raised, rise)
+    expect raised.pitch == nearest.pitch + if falls_short(nearest, rise) { 1 } else { 0 }
+  }
+}
