@@ -77,7 +77,12 @@ spec fn yes_or_no(is_yes: Bool) -> [u8] {
 }
 
 pub spec fn is_roof_field(name: [u8]) -> Bool {
-  name == "shape" or name == "length" or name == "width" or name == "pitch" or name == "overhang"
+  name == "shape"
+    or name == "length"
+    or name == "width"
+    or name == "pitch"
+    or name == "rise"
+    or name == "overhang"
 }
 
 pub spec fn is_stock_field(name: [u8]) -> Bool {

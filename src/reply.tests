@@ -335,3 +335,29 @@ test "a line of four pairs may need padding, and 400 bytes is enough" {
   line = line_of(padded(text), "6000")
   expect line.count(" | ") == 3 and line.count(" + ") == 4
 }
+
+const house_walls = "length=8000 width=6000 overhang=600"
+
+test "each page of CUTS for a rise is the page for its pitch" {
+  for first in 1..=all_cuts("shape=hip {house_walls} pitch=26.6").size {
+    text = "CUTS a shape=hip {house_walls} from={first}"
+    expect ask(padded("{text} rise=1500")) == ask(padded("{text} pitch=26.6"))
+  }
+}
+
+test "a bad rise is refused, and so is a roof with both a pitch and a rise, or neither" {
+  (slope, reason) = each(
+    ("rise=6", "invalid rise"),
+    ("rise=99", "invalid rise"),
+    ("rise=1.5", "invalid rise"),
+    ("rise=-1500", "invalid rise"),
+    ("rise=11300", "invalid rise"),
+    ("rise=1730 rise=1730", "repeated rise"),
+    ("pitch=30 rise=1730", "pitch-and-rise"),
+    ("rise=x pitch=99", "pitch-and-rise"),
+    ("", "missing pitch"),
+  )
+
+  expect ask(padded("{each("LIST", "CUTS")} a shape=gable {house_walls} {slope}"))
+    == "ERR a {reason}\n"
+}

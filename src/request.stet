@@ -5,6 +5,7 @@ import ./meaning {
   is_roof_field, is_stock_field, number,
 }
 import ./pitch { Pitch }
+import ./rise { Rise, is_too_steep, nearest_pitch, span_of, steepened_to_cover }
 import ./roof { Overhang, Roof, Shape, Wall }
 import ./stock {
   EndLap, Length, LengthStep, Mill, Profile, RibSpacing, SheetWidth, SideLap, Stock, has_a_length,
@@ -29,6 +30,7 @@ pub type Refusal =
   | repeated(Text)
   | unknown(Text)
   | malformed
+  | pitch_and_rise
   | no_cover
   | no_length
 
@@ -39,6 +41,7 @@ pub fn Refusal.words(self) -> Text {
     :repeated(name) => "repeated {name}"
     :unknown(name) => "unknown {name}"
     :malformed => "malformed"
+    :pitch_and_rise => "pitch-and-rise"
     :no_cover => "no-cover"
     :no_length => "no-length"
   }
@@ -176,13 +179,17 @@ fn Fields.roof(edit self) -> Roof {
     is_roof_field(name) or @unread.get(name) == (old @unread).get(name)
   }
 
-  Roof {
-    shape: @required("shape", value => Shape.from_name(value)),
-    length: @required("length", value => Wall.of(try value.to_int())),
-    width: @required("width", value => Wall.of(try value.to_int())),
-    pitch: @required("pitch", read_pitch),
-    overhang: @required("overhang", value => Overhang.of(try value.to_int())),
-  }
+  shape = @required("shape", value => Shape.from_name(value))
+  length = @required("length", value => Wall.of(try value.to_int()))
+  width = @required("width", value => Wall.of(try value.to_int()))
+  if @unread.has("pitch") and @unread.has("rise") { fail Refusal.pitch_and_rise }
+
+  span = span_of(shape, length, width)
+  measured = @optional("rise", value => read_rise(value, span))
+  pitch = measured.map(rise => nearest_pitch(rise, span)) else @required("pitch", read_pitch)
+  overhang = @required("overhang", value => Overhang.of(try value.to_int()))
+  roof = Roof { shape, length, width, pitch, overhang }
+  if measured is some(rise) { steepened_to_cover(roof, rise) } else { roof }
 }
 
 fn Fields.stock(edit self) -> Stock {
@@ -240,6 +247,11 @@ fn read_pitch(value: Str) -> Pitch? {
   (degrees, _) = value.cut('.')
   if value.has('e') or degrees.to_int() is none { return none }
   Pitch.of(try decimal.read(value, 1))
+}
+
+fn read_rise(value: Str, span: Int) -> Rise? {
+  rise = try Rise.of(try value.to_int())
+  if is_too_steep(rise, span) { none } else { rise }
 }
 
 table yes_or_no(word: Str) -> Bool? {

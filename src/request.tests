@@ -151,3 +151,24 @@ test "the first of a mill's fields that's at fault is refused, and then a mill w
   expect read_fields("{house} truk=8000 shortest=7000 step=1") fails :no_length
   expect read_fields("{house} shortest=2000 step=500 longst=3000") fails :unknown("longst")
 }
+
+const walls = "shape=gable length=8000 width=6000 overhang=600"
+
+test "a rise gives the roof that its pitch would" {
+  (rise, pitch) = each((0, "0"), (100, "1.9"), (1730, "30"), (1735, "30.1"), (11_196, "75"))
+  expect read_fields("RISE={rise} {walls}").roof == read_fields("{walls} pitch={pitch}").roof
+}
+
+test "a rise is refused if it's out of range, isn't a whole number or is too steep" {
+  value = each("", "x", "-1", "1", "99", "1500.0", "1,500", "15e2", "11197", "99999999999999999999")
+  expect read_fields("{walls} rise={value}") fails :invalid("rise")
+}
+
+test "a rise is read after the walls and before the overhang" {
+  slope = each("rise=11300", "rise=1730 pitch=30")
+  expect read_fields("shape=gable length=8000 {slope}") fails :missing("width")
+
+  bad_overhang = walls.replace("overhang=600", each("", "overhang=6"))
+  expect read_fields("{bad_overhang} rise=11300") fails :invalid("rise")
+  expect read_fields("{bad_overhang} rise= pitch=") fails :pitch_and_rise
+}
