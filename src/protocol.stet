@@ -28,26 +28,30 @@ pub spec fn is_order_for(roof_plan: Plan, lots: [Lot]) -> Bool {
 pub spec fn spelled_lot(lot: Lot) -> [u8] { "{lot.count}x{lot.length}".bytes }
 
 // It stops where the areas begin.
-pub spec fn spelled_list(id: [u8], roof_plan: Plan, lots: [Lot]) -> [u8] {
+pub spec fn spelled_list(id: [u8], roof_plan: Plan, shows_pitch: Bool, lots: [Lot]) -> [u8] {
   stock = roof_plan.stock
   cover = (stock.width - stock.side_lap) / stock.rib * stock.rib
+  tenths = roof_plan.roof.pitch
+  pitch = if shows_pitch { "pitch {tenths / 10}.{tenths % 10}\n".bytes } else { "".bytes }
   sheets = lots.map(lot => spelled_lot(lot)).join(" ")
   ridge = if roof_plan.caps.count == 0 { "none".bytes } else { spelled_lot(roof_plan.caps) }
   "OK ".bytes
     + id
-    + "\nprofile {stock.profile.name} sheet={stock.width} cover={cover}".bytes
-    + "\nsheets ".bytes
+    + "\nprofile {stock.profile.name} sheet={stock.width} cover={cover}\n".bytes
+    + pitch
+    + "sheets ".bytes
     + sheets
     + "\nridge ".bytes
     + ridge
     + "\nm2 roof=".bytes
 }
 
-pub spec fn is_list(text: [u8], id: [u8], roof_plan: Plan) -> Bool {
+pub spec fn is_list(text: [u8], id: [u8], roof_plan: Plan, shows_pitch: Bool) -> Bool {
   opaque
 
   any lots: List<Lot> {
-    is_order_for(roof_plan, lots) and spelled_list(id, roof_plan, lots).is_prefix_of(text)
+    is_order_for(roof_plan, lots)
+      and spelled_list(id, roof_plan, shows_pitch, lots).is_prefix_of(text)
   }
 }
 
@@ -97,7 +101,7 @@ pub spec fn is_refusal(text: [u8], id: [u8], reason: [u8]) -> Bool {
 
 pub spec fn is_answer(text: [u8], id: [u8], question: Question, roof_plan: Plan) -> Bool {
   match question {
-    :list => is_list(text, id, roof_plan)
+    :list(shows_pitch) => is_list(text, id, roof_plan, shows_pitch)
     :cuts(first) if 1 <= first <= roof_plan.sheets.size =>
       is_page(text, id, roof_plan.sheets, roof_plan.stock, first)
     :cuts(_) => is_refusal(text, id, "invalid from")

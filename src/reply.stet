@@ -3,6 +3,7 @@ import decimal
 import ./cuts
 import ./meaning { could_be_millimeters }
 import ./order { Lot }
+import ./pitch { Pitch }
 import ./plan { Plan }
 import ./protocol {
   is_answer, is_list, is_order_for, is_refusal, room_that_is_enough, spelled_list, spelled_lot,
@@ -96,7 +97,8 @@ fn respond(envelope: Envelope, room: Int) -> Text {
   }
 
   match asked.question {
-    :list => list_text(id, roof_plan, lots_that_fit(id, roof_plan, room))
+    :list(shows_pitch) =>
+      list_text(id, roof_plan, shows_pitch, lots_that_fit(id, roof_plan, shows_pitch, room))
     :cuts(first) if 1 <= first <= roof_plan.sheets.size =>
       cuts.page(id, roof_plan.sheets, roof_plan.stock, first, room)
     :cuts(_) => refusal_text(id, request.Refusal.invalid("from").words())
@@ -104,31 +106,31 @@ fn respond(envelope: Envelope, room: Int) -> Text {
 }
 
 // Groups no more than it has to.
-fn lots_that_fit(id: Str, roof_plan: Plan, room: Int) -> List<Lot> {
+fn lots_that_fit(id: Str, roof_plan: Plan, shows_pitch: Bool, room: Int) -> List<Lot> {
   claim is_order_for(roof_plan, result)
-  claim result.size <= 1 or list_text(id, roof_plan, result).size <= room
+  claim result.size <= 1 or list_text(id, roof_plan, shows_pitch, result).size <= room
 
   // Nobody buys extra steel if the exact list would have fitted.
   claim if order.tally(roof_plan.sheets) returns ungrouped
-      and list_text(id, roof_plan, ungrouped) returns text
+      and list_text(id, roof_plan, shows_pitch, ungrouped) returns text
       and text.size <= room {
     result == ungrouped
   }
 
   exact = order.tally(roof_plan.sheets)
   var lots = order.group(exact, max(room / min_lot_size, 1))
-  while lots.size > 1 and list_text(id, roof_plan, lots).size > room {
+  while lots.size > 1 and list_text(id, roof_plan, shows_pitch, lots).size > room {
     lots = order.group(lots, lots.size - 1)
   }
 
   lots
 }
 
-fn list_text(id: Str, roof_plan: Plan, lots: [Lot]) -> Text {
+fn list_text(id: Str, roof_plan: Plan, shows_pitch: Bool, lots: [Lot]) -> Text {
   proved require is_order_for(roof_plan, lots)
 
-  claim spelled_list(id, roof_plan, lots).is_prefix_of(result)
-  claim is_list(result, id, roof_plan)
+  claim spelled_list(id, roof_plan, shows_pitch, lots).is_prefix_of(result)
+  claim is_list(result, id, roof_plan, shows_pitch)
   claim result.size >= min_lot_size * lots.size
   claim if lots.size <= 1 { result.size <= 400 + id.size }
 
@@ -138,10 +140,11 @@ fn list_text(id: Str, roof_plan: Plan, lots: [Lot]) -> Text {
   roof = square_meters(roof_plan.roof_area())
   bought = square_meters(length * stock.width)
   waste = square_meters(length * stock.width - roof_plan.laid_area)
+  pitch = if shows_pitch { pitch_line(roof_plan.roof.pitch) } else { "" }
   text = """
     OK {id}
     profile {stock.profile.name} sheet={stock.width} cover={stock.cover()}
-    sheets {lots.map(lot_text).join(" ")}
+    {pitch}sheets {lots.map(lot_text).join(" ")}
     ridge {if roof_plan.caps.count == 0 { "none" } else { lot_text(roof_plan.caps) }}
     m2 roof={roof} bought={bought} waste={waste}
 
@@ -150,6 +153,8 @@ fn list_text(id: Str, roof_plan: Plan, lots: [Lot]) -> Text {
   added = length - roof_plan.sheets.sum(sheet => sheet.length)
   if added > 0 { "{text}grouped +{added}\n" } else { text }
 }
+
+fn pitch_line(pitch: Pitch) -> Text { "pitch {pitch / 10}.{pitch % 10}\n" }
 
 fn lot_text(lot: Lot) -> Text {
   claim result == spelled_lot(lot) and 3 <= result.size <= 41

@@ -175,7 +175,8 @@ test "any roof and stock in range get an answer that fits, even without padding"
 
 test "even the shortest request for a roof has room for an answer" {
   walls = "length={each(500, 99_999)} width={each(500, 9_999, 99_999)}"
-  text = "{each("LIST", "CUTS")} a shape=hip {walls} pitch={each(0, 9, 55)} overhang=0"
+  slope = each("pitch=0", "pitch=9", "pitch=55", "rise=0", "rise=900")
+  text = "{each("LIST", "CUTS")} a shape=hip {walls} {slope} overhang=0"
   expect ask(text).starts_with("OK a\n")
 }
 
@@ -360,4 +361,65 @@ test "a bad rise is refused, and so is a roof with both a pitch and a rise, or n
 
   expect ask(padded("{each("LIST", "CUTS")} a shape=gable {house_walls} {slope}"))
     == "ERR a {reason}\n"
+}
+
+test "a list for a rise shows its pitch, and is otherwise the list for that pitch" {
+  list = ask(padded("LIST a shape=gable {house_walls} rise=1730"))
+  expect list == """
+    OK a
+    profile corrugated sheet=870 cover=760
+    pitch 30.0
+    sheets 24x4157
+    ridge 5x2000
+    m2 roof=76.5 bought=86.8 waste=0.2
+
+    """
+
+  expect ask(padded("LIST a shape=gable {house_walls} pitch=30"))
+    == list.replace("pitch 30.0\n", "")
+}
+
+test "each shape's rise gives its pitch and its sheets" {
+  hip_sheets = "2x5471 10x4375 2x4308 2x4084 4x4027 2x3457 1x3233 1x403"
+  (fields, pitch, sheets) = each(
+    ("shape=hip {house_walls} rise=1500", "26.6", hip_sheets),
+    ("shape=gable length=6000 width=8000 overhang=600 rise=1500", "20.6", "20x4915"),
+    ("shape=gable length=8000 width=6000 overhang=0 rise=1500", "26.6", "22x3356"),
+    ("shape=mono length=5000 width=4000 overhang=300 rise=900", "12.7", "8x4716"),
+    ("shape=gable {house_walls} rise=0", "0.0", "24x3600"),
+    ("shape=gable {house_walls} rise=3000", "45.0", "24x5092"),
+    ("shape=gable {house_walls} rise=11196", "75.0", "48x4737 24x4736"),
+    ("shape=hip {house_walls} rise=1730 profile=box {shop}", "30.0", "8x3000 24x2500 8x2000"),
+  )
+
+  lines = ask(padded("LIST a {fields}")).lines()
+  expect lines[2] == "pitch {pitch}" and lines[3] == "sheets {sheets}"
+  expect (lines[4] == "ridge none") == fields.starts_with("shape=mono")
+}
+
+test "a hip roof's rise goes by its shorter wall, whichever that is" {
+  expect ask(padded("LIST a shape=hip length=6000 width=8000 overhang=600 rise=1500"))
+    == ask(padded("LIST a shape=hip {house_walls} rise=1500"))
+}
+
+test "a rise may be 30 m, and no more" {
+  hall = "LIST a shape=gable length=8000 width=60000 overhang=600"
+  expect line_of(padded("{hall} rise=30000"), "pitch") == "pitch 45.0"
+  expect ask(padded("{hall} rise=30001")) == "ERR a invalid rise\n"
+}
+
+// The slope is 4,158.7 mm, and the sheets for 30.0 degrees are 4,157.
+test "a list shows the next tenth if the nearest would leave its sheets short" {
+  text = padded("LIST a shape=gable {house_walls} rise=1735")
+  expect line_of(text, "pitch") == "pitch 30.1" and line_of(text, "sheets") == "sheets 24x4162"
+}
+
+test "grouping leaves room for the pitch line" {
+  text = "LIST a shape=hip length=9000 width=7000 rise=2020 overhang=600 turn=no"
+  exact = ask(padded(text))
+  for size in text.size..=100 {
+    list = ask(text.pad_end(size))
+    expect list.lines()[2] == "pitch 30.0" and list.size <= 3 * size
+    expect if exact.size <= 3 * size { list == exact } else { list.contains("\ngrouped +") }
+  }
 }

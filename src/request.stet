@@ -19,7 +19,7 @@ pub type Verb = list | cuts
 // The part of a request that has to be right for it to get any reply.
 pub data Envelope { verb: Verb, id: Text, fields: List<Text> }
 
-pub type Question = list | cuts(first_sheet: Int)
+pub type Question = list(shows_pitch: Bool) | cuts(first_sheet: Int)
 
 pub data Request { question: Question, roof: Roof, stock: Stock }
 
@@ -83,7 +83,7 @@ pub fn Envelope.read(self) -> Request {
 
   claim if succeeds {
     match result.question {
-      :list => @verb == :list
+      :list(shows_pitch) => @verb == :list and shows_pitch == (given(@fields, "rise") is not none)
       :cuts(first) => @verb == :cuts and number(@fields, "from", 1) == first
     }
   }
@@ -99,10 +99,11 @@ pub fn Envelope.read(self) -> Request {
   }
 
   var fields = Fields.new(@fields)
+  has_rise = fields.unread.has("rise")
   roof = fields.roof()
   stock = fields.stock()
   question: Question = match @verb {
-    :list => :list
+    :list => :list(has_rise)
     :cuts => :cuts(fields.optional("from", value => value.to_int()) else 1)
   }
 
