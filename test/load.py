@@ -22,6 +22,13 @@ SLOWEST_TO_PACK = (
     " shortest=1000 step=1000"
 )
 
+# The highest rise over the widest span and over the narrowest, and the most pieces.
+BY_RISE = (
+    "shape=mono length=100000 width=100000 rise=30000 overhang=3000",
+    "shape=hip length=100000 width=16077 rise=30000 overhang=3000",
+    SLOWEST.replace("pitch=30", "rise=808"),
+)
+
 
 @contextlib.contextmanager
 def running_server(port):
@@ -50,8 +57,9 @@ def ask(client, request):
 
 def check_largest(port):
     client = connect(port)
+    by_pitch = (LARGEST, SLOWEST, SLOWEST_TO_PACK, f"{LARGEST} {MILL}", f"{SLOWEST} {MILL}")
     for verb in ("LIST", "CUTS"):
-        for roof in (LARGEST, SLOWEST, SLOWEST_TO_PACK, f"{LARGEST} {MILL}", f"{SLOWEST} {MILL}"):
+        for roof in (*by_pitch, *BY_RISE):
             reply = ask(client, f"{verb} a {roof}")
             assert reply.startswith("OK a\n") and len(reply) <= 1200, reply
     assert ask(client, f"LIST a {SLOWEST.replace('2799', '2800')}") == "ERR a too-many-sheets\n"

@@ -86,6 +86,30 @@ def measure(roof):
     return {"front": side, "back": side, "left": end, "right": end}, ridges
 
 
+def run_of(roof):
+    """The level distance over which a rise is reached."""
+    shorter = min(roof["length"], roof["width"])
+    return {"mono": roof["width"], "gable": roof["width"] / 2, "hip": shorter / 2}[roof["shape"]]
+
+
+def as_built(roof):
+    """Returns the roof with its real pitch, which isn't rounded."""
+    if "rise" not in roof:
+        return roof
+    return {**roof, "pitch": math.degrees(math.atan(roof["rise"] / run_of(roof)))}
+
+
+def pitch_to_show(roof):
+    """The nearest tenth, or the next if sheets for the nearest would stop short of the ridge."""
+    built = as_built(roof)
+    tenths = round(built["pitch"] * 10)
+    needed, given = (
+        math.ceil(measure(each)[0]["front"].height - 1e-9)
+        for each in (built, {**roof, "pitch": tenths / 10})
+    )
+    return (tenths if given >= needed else tenths + 1) / 10
+
+
 def count_to_span(span, size, lap):
     return max(math.ceil((span - TOLERANCE - lap) / (size - lap)), 1)
 
@@ -225,11 +249,14 @@ def check_ridge(roof, ridges, listed):
         for runs in (ridges, rounded)
     )
     assert least <= count <= most
+    _, built = measure(as_built(roof))
+    assert count >= sum(count_to_span(run, cap, roof["endlap"]) for run in built if run)
 
 
 def check_list(roof, lines, needed, laid):
     faces, ridges = measure(roof)
     assert lines["profile"] == [roof["profile"], f"sheet={roof['sheet']}", f"cover={cover_of(roof)}"]
+    assert lines.get("pitch") == ([f"{roof['pitch']:.1f}"] if "rise" in roof else None)
     check_ridge(roof, ridges, *lines["ridge"])
 
     lots = [tuple(map(int, lot.split("x"))) for lot in lines["sheets"]]
@@ -254,6 +281,11 @@ def check_roof(asked):
     """Returns how it was answered."""
     roof = {**DEFAULTS, **asked}
     roof = {**PROFILES[roof["profile"]], **roof}
+    if "rise" in roof:
+        if 0 < roof["rise"] < 100 or roof["rise"] > 30_000 or as_built(roof)["pitch"] > 75:
+            assert send("LIST", asked, 0) == b"ERR t invalid rise\n"
+            return "invalid rise"
+        roof["pitch"] = pitch_to_show(roof)
     if roof["rib"] + roof["sidelap"] > roof["sheet"]:
         assert send("LIST", asked, 0) == b"ERR t no-cover\n"
         return "no-cover"
@@ -272,6 +304,8 @@ def check_roof(asked):
     for name, face in faces.items():
         on_face = [piece for piece in pieces if piece.face == name]
         check_cover(roof, face, on_face)
+        if "rise" in roof:
+            check_cover(roof, measure(as_built(roof))[0][name], on_face)
         check_nothing_spare(roof, face, on_face)
         if "shortest" in roof:
             check_courses(roof, face, on_face)
@@ -340,12 +374,25 @@ def any_mill(rng):
     return {"shortest": shortest, "step": step, **rng.choice([{}, {"longest": longest}])}
 
 
+def by_rise(rng, roof):
+    """Gives a rise in place of the pitch. It's for any angle within a degree, and not a tenth."""
+    degrees = max(roof["pitch"] + rng.uniform(-1, 1), 0)
+    rise = round(run_of(roof) * math.tan(math.radians(degrees)))
+    others = {name: value for name, value in roof.items() if name != "pitch"}
+    return {**others, "rise": rise, **rng.choice([{}, {}, any_mill(rng)])}
+
+
 def check_random_roofs():
     rng = random.Random(1)
     roofs = [draw(rng) for draw in (random_roof, any_roof) for _ in range(300)]
     outcomes = {"exact", "grouped", "no-cover", "too-many-sheets"}
     assert outcomes_of(roofs) == outcomes
     assert outcomes_of({**roof, **any_mill(rng)} for roof in roofs) == outcomes | {"no-length"}
+
+    # Few roofs with too many sheets have a rise that's in range.
+    store = {"shape": "gable", "length": 100_000, "width": 100_000, "pitch": 20, "overhang": 600}
+    risen = (by_rise(rng, roof) for roof in (*roofs, {**store, "truck": 1000}))
+    assert outcomes_of(risen) == outcomes | {"no-length", "invalid rise"}
 
 
 def outcomes_of(roofs):
