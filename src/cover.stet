@@ -30,7 +30,7 @@ pub spec fn is_under(piece: Piece, stock: Stock, point: Point) -> Bool {
 // At most a side lap and 1 mm apart along the eave, and an end lap and 1 mm apart up the slope.
 // Points are whole millimeters, so the two that lie just outside a joint are its overlap and 2 mm
 // apart. It takes the extra millimeter to catch a joint that's only 1 mm short.
-spec fn are_near(stock: Stock, a: Point, b: Point) -> Bool {
+pub spec fn are_near(stock: Stock, a: Point, b: Point) -> Bool {
   (a.x - b.x).abs() <= stock.side_lap + 1 and (a.y - b.y).abs() <= stock.end_lap + 1
 }
 

@@ -1,6 +1,8 @@
 // What a request's words mean, as README.md describes them. Only claims use this, and it calls
 // nothing that reads a request.
 import decimal
+import ./measured { is_steep_enough, span_from }
+import ./rise { is_too_steep, nearest_pitch }
 import ./roof { Roof }
 import ./stock { Mill, Stock }
 
@@ -31,13 +33,27 @@ pub spec fn is_pitch(value: [u8], tenths: Int) -> Bool {
     and decimal.read(value, 1) == tenths
 }
 
+// It's the nearest pitch, unless that one's sheets would stop short of the ridge.
+pub spec fn is_pitch_for_rise(roof: Roof, rise: Int) -> Bool {
+  (rise == 0 or 100 <= rise <= 30_000)
+    and is_steep_enough(roof, roof.pitch, rise)
+    and not is_too_steep(rise, span_from(roof, 0))
+    and {
+      nearest = nearest_pitch(rise, span_from(roof, 0))
+      roof.pitch == nearest + if is_steep_enough(roof, nearest, rise) { 0 } else { 1 }
+    }
+}
+
 pub spec fn describe_roof(words: [Text], roof: Roof) -> Bool {
   given(words, "shape") == roof.shape.name.bytes
     and number(words, "length", none) == roof.length
     and number(words, "width", none) == roof.width
     and number(words, "overhang", none) == roof.overhang
-    and given(words, "pitch") is some(value)
-    and is_pitch(value, roof.pitch)
+    and if given(words, "pitch") is some(value) {
+      given(words, "rise") is none and is_pitch(value, roof.pitch)
+    } else {
+      number(words, "rise", none) is some(rise) and is_pitch_for_rise(roof, rise)
+    }
 }
 
 pub spec fn describe_stock(words: [Text], stock: Stock) -> Bool {

@@ -1,7 +1,8 @@
 // Works out the reply to a datagram, from that datagram alone.
 import decimal
 import ./cuts
-import ./meaning { could_be_millimeters }
+import ./meaning { could_be_millimeters, number }
+import ./measured { covers_measured_roof }
 import ./order { Lot }
 import ./pitch { Pitch }
 import ./plan { Plan }
@@ -70,6 +71,21 @@ table workload_of(places: Int) -> Workload {
   ..=200   => :small
   ..=1_000 => :medium
   else     => :large
+}
+
+// Rounding a rise to a pitch never leaves part of the real roof bare.
+pub proof fn a_rise_is_covered(envelope: Envelope) {
+  claim if envelope.read() returns asked
+      and number(envelope.fields, "rise", none) is some(rise)
+      and Plan.new(asked.roof, asked.stock) returns roof_plan {
+    covers_measured_roof(roof_plan.pieces, asked.roof, rise, asked.stock)
+  }
+
+  if envelope.read() returns asked
+      and number(envelope.fields, "rise", none) is some(rise)
+      and Plan.new(asked.roof, asked.stock) returns roof_plan {
+    measured.faces_stand_for_measured_roof(roof_plan.pieces, asked.roof, rise, asked.stock)
+  }
 }
 
 fn refusal_text(id: Str, reason: Str) -> Text { "ERR {id} {reason}\n" }

@@ -1,4 +1,5 @@
 // Works out a roof's pitch from how far its ridge stands above its walls.
+import ./measured { is_steep_enough }
 import ./pitch { Pitch }
 import ./roof { Roof, Shape }
 
@@ -30,6 +31,10 @@ pub fn nearest_pitch(rise: Rise, span: Int) -> Pitch {
 // A pitch that was rounded down may leave the sheets short of the ridge that was measured. Then it
 // takes the next tenth, which is steeper than the real roof.
 pub fn steepened_to_cover(roof: Roof, rise: Rise) -> Roof {
+  claim is_steep_enough(result, result.pitch, rise)
+  claim result == Roof { ..roof, pitch: result.pitch }
+  claim result.pitch == roof.pitch + if is_steep_enough(roof, roof.pitch, rise) { 0 } else { 1 }
+
   if reaches_ridge(roof, rise) { return roof }
   steeper = Roof { ..roof, pitch: roof.pitch + 1 }
   if not reaches_ridge(steeper, rise) { panic("the nearest pitch is within a tenth") }
@@ -39,6 +44,8 @@ pub fn steepened_to_cover(roof: Roof, rise: Rise) -> Roof {
 // The measured slope is the hypotenuse over the walls, carried on out to the eaves. Both sides are
 // squared, so nothing is rounded.
 fn reaches_ridge(roof: Roof, rise: Rise) -> Bool {
+  claim result == is_steep_enough(roof, roof.pitch, rise)
+
   added = 2 * roof.overhang
   walls = i128(span_of(roof.shape, roof.length, roof.width))
   eaves = i128(span_of(roof.shape, roof.length + added, roof.width + added))
