@@ -31,7 +31,8 @@ A request is one datagram of at most 1,500 bytes. It has `LIST` or `CUTS`, an id
 | `shape` | | `mono`, `gable`, `hip` | required |
 | `length` | the wall that runs along the ridge or a lean-to's eave | 500 to 100000 | required |
 | `width` | the other wall. For `hip`, the two may be either way round | 500 to 100000 | required |
-| `pitch` | in degrees, such as `22.5`, to a tenth at most, with a digit before any point and no exponent | 0 to 75 | required |
+| `pitch` | in degrees, such as `22.5`, to a tenth at most, with a digit before any point and no exponent | 0 to 75 | required, unless there's a `rise` |
+| `rise` | in place of `pitch`, the height from the top of the walls to the ridge | 0, or 100 to 30000 | |
 | `overhang` | measured level, on all four sides | 0, or 100 to 3000 | required |
 | `truck` | the longest thing that can be delivered | 1000 to 30000 | 6000 |
 | `profile` | sets the next four defaults | `corrugated`, `box` | `corrugated` |
@@ -57,10 +58,29 @@ A refusal is `ERR`, the id and a reason. A datagram with no verb and id gets no 
 |-|-|
 | `missing NAME`, `invalid NAME`, `repeated NAME`, `unknown NAME` | that field is at fault |
 | `malformed` | a word isn't `name=value` |
+| `pitch-and-rise` | the request has both |
 | `no-cover` | `rib` and `sidelap` add up to more than `sheet` |
 | `no-length` | `shortest` is more than `longest` or `truck` |
 | `too-many-sheets` | the faces' columns times their courses come to over 10,000 |
 | `pad` | the request was too short for its reply |
+
+## A rise in place of a pitch
+`rise` is measured without the overhang. It's reached over half of `width` for `gable`, and half of the shorter wall for `hip`. For `mono` it's how much higher one wall is than the other, over all of `width`.
+
+    ask LIST k6 shape=gable length=8000 width=6000 rise=1730 overhang=600
+
+The server answers as if it had been sent the pitch, and `LIST` shows that on a line of its own:
+
+    OK k6
+    profile corrugated sheet=870 cover=760
+    pitch 30.0
+    sheets 24x4157
+    ridge 5x2000
+    m2 roof=76.5 bought=86.8 waste=0.2
+
+The pitch is the nearest tenth of a degree, **unless its sheets would stop short of the ridge.** Then it's the next tenth up. So `rise=1735`, which is 30.04 degrees, gets `pitch 30.1`. A rise that's steeper than 75 degrees, before any rounding, gets `invalid rise`.
+
+**Look at the `pitch` line.** `rise=150` meant as centimeters can't be caught in any other way. On this house it shows `pitch 2.9`, where `rise=1500` shows `pitch 26.6`.
 
 ## How to cut the sheets
 `CUTS` takes the same fields, and gives a line for each sheet, as many as fit. Add `from=N` to carry on from sheet N.
@@ -108,11 +128,13 @@ The proofs run from a datagram's bytes to the text that's sent back. They cover 
 
 **The request**
 - A request is only accepted if every measurement is there, every word is a known field, and no two words disagree. Each value is used as it was written, and a field that's left out gets the default in the table above.
+- A request is never accepted with both a pitch and a rise, or with a rise that's out of range.
 - A request with an overhang of 1 to 99, an end lap under 50 or a side lap under 20 is refused.
 - A `LIST` and every page of `CUTS` for the same fields are about the same sheets, planned for that roof, that truck and that mill.
 
 **The sheets**
 - The pieces cover the roof that was asked for, overhang included, to the millimeter. No joint overlaps by less than the side lap or end lap that was asked for. Columns are a whole number of ribs apart.
+- With `rise`, they also cover the roof as it was measured, whose pitch isn't rounded. That rests on a check of the slope's length, which is made on every call. The pitch only goes up a tenth if the nearest one fails that check.
 - Every piece is cut from exactly one sheet. The two pieces of a pair don't share any steel when both have their paint up, and no pieces are paired unless their ribs can be turned.
 - A sheet has one part, or up to four if the request gives sold lengths, and they fit in it end to end. It's the shortest sheet that can be ordered and holds them. Sharing never takes more steel than a sold length for each part would.
 - The ridge and each hip get enough ridge pieces to span them with their end laps. None is spare, once a hip's length has been rounded up.
@@ -120,6 +142,7 @@ The proofs run from a datagram's bytes to the text that's sent back. They cover 
 
 **The reply**
 - The `sheets` line lists those sheets and no others, and the `ridge` line lists those ridge pieces. Grouping takes each sheet up to the shortest listed length that's long enough, and every listed length is one that some sheet needs. A list that fits isn't grouped.
+- A list has a `pitch` line after `profile` just when its request has `rise`. That's the pitch that its sheets and cuts were worked out from.
 - Every sheet on a list, grouped or not, is a length that the mill sells and the truck carries.
 - A page of `CUTS` begins at the sheet that was asked for, and gives the length, parts, pieces and cuts of just the sheets that its heading names.
 - A request that's accepted and is padded to 400 bytes gets its answer, unless it has too many sheets or `from` names no sheet. A shorter one may be told to pad.
@@ -129,13 +152,17 @@ The proofs run from a datagram's bytes to the text that's sent back. They cover 
 **Where the proofs stop**
 - A slope's length comes from a table with a factor for each pitch, and the proofs take that table as given. A test checks in exact arithmetic that none of the 751 is too small.
 - What a pitch's digits mean is left to the standard library. So is refusing a place only when a line is full, and timing a wait.
-- src/meaning.stet, src/cover.stet, src/ridge.stet and src/protocol.stet define a request, a roof and a reply for the claims, and the spec functions in src/stock.stet, src/cutting.stet and src/packing.stet define a sold length, a part and a sheet. They're only as right as they read.
+- src/meaning.stet, src/cover.stet, src/measured.stet, src/ridge.stet and src/protocol.stet define a request, a roof and a reply for the claims, and the spec functions in src/stock.stet, src/cutting.stet and src/packing.stet define a sold length, a part and a sheet. They're only as right as they read.
 
 ## What's checked at run time
 A reply's size is checked on every call, against 1,200 bytes and three times its request. It's proved that nothing is sent without that check.
 
+A rise's pitch is checked on every call too, in whole numbers, for a slope that reaches the measured ridge. If neither the nearest tenth nor the next did, the server would panic and send nothing.
+
 ## What's only tested
 - That every valid request is accepted without a panic, that the fields' ranges are those in the table, and which reason a refusal gives.
+- Finding a rise's nearest tenth, telling that it's steeper than 75 degrees, and that the ridge pieces span the hips as they were measured.
+- That a request without `rise` gets the reply that it got before there was such a field.
 - The `m2` and `grouped` lines, and that `cover` is the distance between the columns.
 - That no more pieces are laid than the roof needs, that none is longer than it has to be, and that the ridge pieces are no more than hips 2 mm longer would take.
 - That any offcuts are reused, and that grouping stops as soon as a list fits. The proofs would allow a sheet for every piece, and a list that's too long being grouped into one length.
@@ -145,6 +172,6 @@ A reply's size is checked on every call, against 1,200 bytes and three times its
 - That each size of roof joins its own line, that the lines hold 128 and 256, and that turns come round.
 - Receiving datagrams, and that a flood of roofs that take turns doesn't hold up a house.
 
-test/wire.py asks the real server about 600 random roofs, drawn from every field's range, and about each again with a random mill. It rebuilds each that's answered, and checks it against geometry, courses and sharing of its own.
+test/wire.py asks the real server about 600 random roofs, drawn from every field's range, and about each again with a random mill, and with a rise. It rebuilds each that's answered, and checks it against geometry, courses and sharing of its own.
 
 Pairing offcuts, sharing sheets and grouping lengths all save steel, but none promises the least possible.
