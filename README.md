@@ -127,31 +127,34 @@ First cut each part off square at its length, and then treat it as a sheet of it
 The proofs run from a datagram's bytes to the text that's sent back. They cover every request on which the server doesn't panic, and a panic sends nothing.
 
 **The request**
-- A request is only accepted if every measurement is there, every word is a known field, and no two words disagree. Each value is used as it was written, and a field that's left out gets the default in the table above.
+- A request is only accepted if every measurement is there, every word is a known field, and no field has two different values. Each value is used as it was written, and a field that's left out gets the default in the table above.
 - A request is never accepted with both a pitch and a rise, or with a rise that's out of range.
 - A request with an overhang of 1 to 99, an end lap under 50 or a side lap under 20 is refused.
 - A `LIST` and every page of `CUTS` for the same fields are about the same sheets, planned for that roof, that truck and that mill.
 
 **The sheets**
 - The pieces cover the roof that was asked for, overhang included, to the millimeter. No joint overlaps by less than the side lap or end lap that was asked for. Columns are a whole number of ribs apart.
-- With `rise`, they also cover the roof as it was measured, whose pitch isn't rounded. That rests on a check of the slope's length, which is made on every call. The pitch only goes up a tenth if the nearest one fails that check.
+- With `rise`, they also cover the roof as it was measured, before its pitch was rounded. That's because the slope's length is checked on every call, and the pitch goes up a tenth just when the slope falls short. Finding the nearest tenth in the first place is only tested.
 - Every piece is cut from exactly one sheet. The two pieces of a pair don't share any steel when both have their paint up, and no pieces are paired unless their ribs can be turned.
-- A sheet has one part, or up to four if the request gives sold lengths, and they fit in it end to end. It's the shortest sheet that can be ordered and holds them. Sharing never takes more steel than a sold length for each part would.
-- The ridge and each hip get enough ridge pieces to span them with their end laps. None is spare, once a hip's length has been rounded up.
+- A sheet has one part, or up to four if the request gives sold lengths, and they fit in it end to end. It's the shortest sheet that can be ordered and holds those parts. Sharing never takes more steel than ordering a sheet for each part would.
+- The ridge and each hip get enough ridge pieces to span them with their end laps, and the ridge gets none to spare. With `rise`, that's for the pitch that the list shows.
 - No sheet or ridge piece is too long for the truck.
 
 **The reply**
-- The `sheets` line lists those sheets and no others, and the `ridge` line lists those ridge pieces. Grouping takes each sheet up to the shortest listed length that's long enough, and every listed length is one that some sheet needs. A list that fits isn't grouped.
+- The `sheets` line lists those sheets and no others, and the `ridge` line lists those ridge pieces. Grouping takes each sheet up to the shortest listed length that's long enough, and every listed length is one that some sheet needs.
+- A list that fits isn't grouped. That's proved of the grouping step, but it's only tested that the step is given all the room that the reply has.
 - A list has a `pitch` line after `profile` just when its request has `rise`. That's the pitch that its sheets and cuts were worked out from.
 - Every sheet on a list, grouped or not, is a length that the mill sells and the truck carries.
 - A page of `CUTS` begins at the sheet that was asked for, and gives the length, parts, pieces and cuts of just the sheets that its heading names.
-- A request that's accepted and is padded to 400 bytes gets its answer, unless it has too many sheets or `from` names no sheet. A shorter one may be told to pad.
-- A request gets at most one reply, which goes to its sender and depends on the request alone. Once it's been received, only a roof whose columns times courses come to over 200 can go without one, since those take turns.
-- A roof that takes turns goes unanswered only if it's refused a place in its line, or its wait of 2 seconds for a turn runs out, or the server is told to stop. Any answer that it gets is the one that an idle server gives.
+- A request whose fields are accepted is never told to pad if it has 400 bytes. It's only refused if it has too many sheets or `from` names no sheet.
+- A request gets at most one reply, which goes to its sender and depends on the request alone. So a busy server gives the same answer as an idle one.
+- Every request that's received is sent a reply, unless its roof is big enough to wait in line for a turn. That takes more than 200 places for pieces, counted as columns along the eaves times courses up the slope.
+- A roof that has to wait goes unanswered only if it's refused a place in its line, or has waited 2 seconds, or the server is told to stop.
 
 **Where the proofs stop**
+- They show that there's enough steel, but not that the layout is thrifty. They'd allow extra pieces, pieces and parts that are longer than they need be, no reuse of offcuts, spare ridge pieces on a hip, and a list that's too long being grouped into one length. Only tests guard against those.
 - A slope's length comes from a table with a factor for each pitch, and the proofs take that table as given. A test checks in exact arithmetic that none of the 751 is too small.
-- What a pitch's digits mean is left to the standard library. So is refusing a place only when a line is full, and timing a wait.
+- The standard library is trusted to read a pitch's digits, to refuse a place only when a line is full, and to time a wait.
 - src/meaning.stet, src/cover.stet, src/measured.stet, src/ridge.stet and src/protocol.stet define a request, a roof and a reply for the claims, and the spec functions in src/stock.stet, src/cutting.stet and src/packing.stet define a sold length, a part and a sheet. They're only as right as they read.
 
 ## What's checked at run time
@@ -164,8 +167,8 @@ A rise's pitch is checked on every call too, in whole numbers, for a slope that 
 - Finding a rise's nearest tenth, telling that it's steeper than 75 degrees, and that the ridge pieces span the hips as they were measured.
 - That a request without `rise` gets the reply that it got before there was such a field.
 - The `m2` and `grouped` lines, and that `cover` is the distance between the columns.
-- That no more pieces are laid than the roof needs, that none is longer than it has to be, and that the ridge pieces are no more than hips 2 mm longer would take.
-- That any offcuts are reused, and that grouping stops as soon as a list fits. The proofs would allow a sheet for every piece, and a list that's too long being grouped into one length.
+- That no more pieces are laid than the roof needs, that none is longer than it has to be, and that a hip gets no more ridge pieces than it would need if it were 2 mm longer.
+- That any offcuts are reused, and that grouping stops as soon as a list fits.
 - That a mill's courses have the least total, differ by one step at most and have the longer ones nearer the eave.
 - That parts are placed from the longest down, each on the sheet that NOTES.md says. The search for that sheet is proved, but the proofs would allow its answer to be ignored.
 - Counting a roof's columns and courses, which decides `too-many-sheets` and whether it takes turns.
