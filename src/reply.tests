@@ -123,6 +123,29 @@ test "an overhang is refused before a lap, and a side lap before the cover that 
   expect ask("LIST a {mono} sheet=300 rib=299 sidelap=20") == "ERR a no-cover\n"
 }
 
+// Its eaves are 9,300 mm, so a cover of 760 takes a column more than one of 768 or 770.
+const longer_gable = "shape=gable length=8100 width=6000 pitch=30 overhang=600".pad_end(400)
+
+test "a rib in inches is refused" {
+  rib = each("rib=2", "rib=3", "rib=19", "rib=10 profile=box")
+  expect ask("{each("LIST", "CUTS")} a {longer_gable} {rib}") == "ERR a invalid rib\n"
+}
+
+test "a rib of 1, or of 20 or more, is used as it's given" {
+  (rib, cover, sheets) = each((1, 770, "24x4157"), (20, 760, "26x4157"), (76, 760, "26x4157"))
+  text = "LIST a {longer_gable} rib={rib}"
+  expect line_of(text, "profile") == "profile corrugated sheet=870 cover={cover}"
+  expect line_of(text, "sheets") == "sheets {sheets}"
+}
+
+test "a rib is refused after a sheet, and before a side lap or the cover that it leaves" {
+  text = "LIST a {longer_gable}"
+  expect ask("{text} rib=3 sheet=30") == "ERR a invalid sheet\n"
+  expect ask("{text} rib=3 sidelap=10") == "ERR a invalid rib\n"
+  expect ask("{text} rib=3 sheet=300 sidelap=299") == "ERR a invalid rib\n"
+  expect ask("{text} rib=20 sheet=300 sidelap=299") == "ERR a no-cover\n"
+}
+
 test "every overhang and lap in range gets its answer, and every other is refused by name" {
   roof = "{each("LIST", "CUTS")} a shape=mono length=500 width=500 pitch=10".pad_end(400)
   for n in -1..=3001 {
