@@ -81,11 +81,13 @@ pub spec fn describe_mill(words: [Text], mill: Mill?) -> Bool {
   }
 }
 
-// No overhang or lap is so small that it must have been meant in some other unit.
+// No overhang, lap or rib is so small that it must have been meant in some other unit. A rib of 1
+// is for sheets that needn't nest.
 pub spec fn could_be_millimeters(words: [Text]) -> Bool {
   (if number(words, "overhang", none) is some(overhang) { overhang == 0 or overhang >= 100 })
     and (if number(words, "endlap", none) is some(lap) { lap >= 50 })
     and (if number(words, "sidelap", none) is some(lap) { lap >= 20 })
+    and (if number(words, "rib", none) is some(rib) { rib == 1 or rib >= 20 })
 }
 
 spec fn yes_or_no(is_yes: Bool) -> [u8] {

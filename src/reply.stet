@@ -39,7 +39,7 @@ pub fn answer(datagram: [u8]) -> Text? uses nothing {
     result == respond(envelope, 1200)
   }
 
-  // Nobody is given sheets for an overhang or a lap that's too small to be millimeters.
+  // Nobody is given sheets for an overhang, a lap or a rib that's too small to be millimeters.
   claim if request.open(datagram) is some(envelope) and not could_be_millimeters(envelope.fields) {
     result is some(text) and "ERR ".bytes.is_prefix_of(text)
   }

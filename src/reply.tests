@@ -160,6 +160,21 @@ test "every overhang and lap in range gets its answer, and every other is refuse
   }
 }
 
+test "every rib in range gets its answer if it leaves room for a lap, and every other is refused" {
+  roof = "{each("LIST", "CUTS")} a shape=mono length=500 width=500 pitch=10 overhang=0".pad_end(400)
+  stock = "profile={each("corrugated", "box")} sheet=2000 sidelap=20"
+  for rib in -1..=2001 {
+    (heading, _) = ask("{roof} {stock} rib={rib}").cut('\n')
+    expected = match rib {
+      1 | 20..=1980 => "OK a"
+      1981..=2000 => "ERR a no-cover"
+      else => "ERR a invalid rib"
+    }
+
+    expect (rib, heading) == (rib, expected)
+  }
+}
+
 test "a request that's too short even for its refusal is told to pad" {
   expect ask("LIST a") == "ERR a pad\n"
   expect ask("LIST a ") == "ERR a missing shape\n"
