@@ -17,7 +17,8 @@
 10. Every sheet on my list, grouped or not, is a length that my mill sells and my truck carries.
 11. Every piece of my roof is cut from exactly one sheet, and the parts that share a sheet fit in it end to end.
 12. The pitch that my list shows is the one that its sheets and cuts were worked out from.
-13. A request without `rise` gets the reply that it got before there was such a field.
+13. A request without `rise` gets the reply that it got before there was such a field, except where rule 14 refuses it.
+14. A rib of 2 to 19 is too small to be millimeters, so it's refused, and never guessed.
 
 ## Other rules
 - Upside down means painted side down. An offcut may be turned end for end, but only if its profile's ribs are the same both ways.
@@ -31,6 +32,7 @@
 - Without sold lengths, the courses are equal. With them, the courses are sold lengths with the least total that reaches up the slope, end laps included. They differ by one step at most, and the longer ones are nearer the eave.
 - A part is one piece, or a pair of angled ones. Without sold lengths, each part is a sheet. With them, a sheet holds one to four parts, and is ordered at the shortest sold length that holds them.
 - Parts are placed from the longest down. One that's at least `shortest` starts a sheet. A shorter one joins the sheet whose ordered length rises least, of those that can take it, if the rise is less than `shortest`. A tie goes to the sheet that was started first. Otherwise it starts a sheet.
+- `invalid rib` is decided after `sheet`, and before `sidelap` and `no-cover`.
 - `shortest`, `step` and `longest` are read in that order, after the other measurements, and the first that's at fault is the one refused. `no-length` is decided next, so like `no-cover` it comes before `unknown NAME` and `invalid from`.
 - Each ridge and each hip gets whole ridge pieces of its own. A lean-to gets none, and flashing isn't listed.
 - Grouping stops as soon as the reply fits. Each time, it rounds up the length for which that adds the least steel.

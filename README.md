@@ -37,7 +37,7 @@ A request is one datagram of at most 1,500 bytes. It has `LIST` or `CUTS`, an id
 | `truck` | the longest thing that can be delivered | 1000 to 30000 | 6000 |
 | `profile` | sets the next four defaults | `corrugated`, `box` | `corrugated` |
 | `sheet` | a sheet's full width | 300 to 2000 | 870, or 1070 for `box` |
-| `rib` | from one rib to the next | 1 to 2000 | 76, or 250 |
+| `rib` | from one rib to the next, or 1 for sheets that needn't nest | 1, or 20 to 2000 | 76, or 250 |
 | `sidelap` | the least overlap between columns | 20 to 500 | 100, or 60 |
 | `turn` | whether the ribs still match when a sheet is turned end for end | `yes`, `no` | `yes`, or `no` |
 | `endlap` | the least overlap up the slope, and between ridge pieces | 50 to 500 | 150 |
@@ -48,7 +48,7 @@ A request is one datagram of at most 1,500 bytes. It has `LIST` or `CUTS`, an id
 
 The defaults are typical figures, and no mill's own.
 
-**Nothing is converted.** An overhang or a lap that's too small to be millimeters, such as `overhang=2` for feet or `endlap=15` for centimeters, is refused as `invalid`. A slip that stays inside the ranges can't be caught: `overhang=120` or `step=50` meant as centimeters, or `rib=3` meant as inches, gets a list for that many millimeters.
+**Nothing is converted.** An overhang, a lap or a rib that's too small to be millimeters, such as `overhang=2` for feet, `endlap=15` for centimeters or `rib=3` for inches, is refused as `invalid`. A slip that stays inside the ranges can't be caught: `overhang=120`, `rib=25` or `step=50` meant as centimeters gets a list for that many millimeters.
 
 **Pad a request with spaces to 400 bytes,** as `ask` does. A reply is at most 1,200 bytes, and at most three times the size of its request, so that a forged sender can't use the server to flood someone. If a list doesn't fit, similar lengths are rounded up together, and a last line such as `grouped +1870` says how many millimeters that added in all.
 
@@ -129,7 +129,7 @@ The proofs run from a datagram's bytes to the text that's sent back. They cover 
 **The request**
 - A request is only accepted if every measurement is there, every word is a known field, and no field has two different values. Each value is used as it was written, and a field that's left out gets the default in the table above.
 - A request is never accepted with both a pitch and a rise, or with a rise that's out of range.
-- A request with an overhang of 1 to 99, an end lap under 50 or a side lap under 20 is refused.
+- A request with an overhang of 1 to 99, an end lap under 50, a side lap under 20 or a rib of 2 to 19 is refused.
 - A `LIST` and every page of `CUTS` for the same fields are about the same sheets, planned for that roof, that truck and that mill.
 
 **The sheets**
@@ -165,7 +165,7 @@ A rise's pitch is checked on every call too, in whole numbers, for a slope that 
 ## What's only tested
 - That every valid request is accepted without a panic, that the fields' ranges are those in the table, and which reason a refusal gives.
 - Finding a rise's nearest tenth, telling that it's steeper than 75 degrees, and that the ridge pieces span the hips as they were measured.
-- That a request without `rise` gets the reply that it got before there was such a field.
+- That a request without `rise` gets the reply that it got before there was such a field, apart from the refusals that rule 13 in NOTES.md names.
 - The `m2` and `grouped` lines, and that `cover` is the distance between the columns.
 - That no more pieces are laid than the roof needs, that none is longer than it has to be, and that a hip gets no more ridge pieces than it would need if it were 2 mm longer.
 - That any offcuts are reused, and that grouping stops as soon as a list fits.

@@ -233,7 +233,7 @@ test "a roof is small up to 200 places, and medium up to 1,000" {
 
   // It has one course, and a column every 10 mm.
   lean_to = "shape=mono length={290 + 10 * places} width=500 pitch=0 overhang=0"
-  expect workload("LIST a {lean_to} sheet=300 rib=10 sidelap=290") == expected
+  expect workload("LIST a {lean_to} sheet=300 rib=1 sidelap=290") == expected
 }
 
 const shop = "shortest=2000 step=500 longest=3000"

@@ -3,8 +3,10 @@
 pub const max_length = 30_000
 
 pub type SheetWidth = Int where 300 <= it <= 2_000
-pub type RibSpacing = Int where 1 <= it <= 2_000
 pub type Length = Int where 1_000 <= it <= max_length
+
+// It's 1 for sheets that needn't nest. One of 2 to 19 was probably meant as inches or centimeters.
+pub type RibSpacing = Int where it == 1 or 20 <= it <= 2_000
 
 // A smaller lap was probably meant as centimeters or corrugations.
 pub type SideLap = Int where 20 <= it <= 500

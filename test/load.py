@@ -124,7 +124,7 @@ def check_overtakes(port, roof, flood):
 def pyramid(places):
     """Each face has one course, and a column every 10 mm. All of its pieces are angled."""
     wall = 290 + 10 * (places // 4)
-    stock = "sheet=300 rib=10 sidelap=290 truck=30000"
+    stock = "sheet=300 rib=1 sidelap=290 truck=30000"
     return f"shape=hip length={wall} width={wall} pitch=30 overhang=0 {stock}"
 
 

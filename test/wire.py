@@ -286,6 +286,9 @@ def check_roof(asked):
             assert send("LIST", asked, 0) == b"ERR t invalid rise\n"
             return "invalid rise"
         roof["pitch"] = pitch_to_show(roof)
+    if 2 <= roof["rib"] <= 19:
+        assert send("LIST", asked, 0) == b"ERR t invalid rib\n"
+        return "invalid rib"
     if roof["rib"] + roof["sidelap"] > roof["sheet"]:
         assert send("LIST", asked, 0) == b"ERR t no-cover\n"
         return "no-cover"
@@ -385,7 +388,7 @@ def by_rise(rng, roof):
 def check_random_roofs():
     rng = random.Random(1)
     roofs = [draw(rng) for draw in (random_roof, any_roof) for _ in range(300)]
-    outcomes = {"exact", "grouped", "no-cover", "too-many-sheets"}
+    outcomes = {"exact", "grouped", "invalid rib", "no-cover", "too-many-sheets"}
     assert outcomes_of(roofs) == outcomes
     assert outcomes_of({**roof, **any_mill(rng)} for roof in roofs) == outcomes | {"no-length"}
 
