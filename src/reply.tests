@@ -175,6 +175,30 @@ test "every rib in range gets its answer if it leaves room for a lap, and every 
   }
 }
 
+test "a name with a hyphen or an underscore is named in its refusal" {
+  (extra, reason) = each(
+    ("end-lap=200", "unknown end-lap"),
+    ("End_Lap=200", "unknown end_lap"),
+    ("end-lap=200 end-lap=300", "repeated end-lap"),
+    ("abcdefg-ijklmnop=1", "unknown abcdefg-ijklmnop"),
+  )
+
+  expect ask("{each("LIST", "CUTS")} a {longer_gable} {extra}") == "ERR a {reason}\n"
+}
+
+test "a mistyped name doesn't stand in for a required field" {
+  expect ask("LIST a {longer_gable.replace("overhang", "over-hang")}") == "ERR a missing overhang\n"
+}
+
+test "a name that's empty, too long or has any other mark is malformed" {
+  extra = each("end.lap=200", "=200", "endlap 200", "abcdefgh-ijklmnop=1")
+  expect ask("LIST a {longer_gable} {extra}") == "ERR a malformed\n"
+}
+
+test "an id with a hyphen or an underscore gets no reply" {
+  expect answer("LIST {each("a-1", "a_1")} {longer_gable}") is none
+}
+
 test "a request that's too short even for its refusal is told to pad" {
   expect ask("LIST a") == "ERR a pad\n"
   expect ask("LIST a ") == "ERR a missing shape\n"
