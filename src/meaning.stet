@@ -16,6 +16,22 @@ pub spec fn is_request(words: [[u8]]) -> Bool {
 
 spec fn name_of(word: [u8]) -> [u8] { word.cut('=').0 }
 
+// The word is `name=value`, whether or not any field has that name.
+pub spec fn is_well_formed(word: [u8]) -> Bool {
+  (name, value) = word.cut('=')
+  value is not none
+    and 1 <= name.size <= 16
+    and every b in name { b.is_letter() or b.is_digit() or b == '-' or b == '_' }
+}
+
+// Some word's name isn't that of any field, letter for letter.
+pub spec fn has_mistyped_name(words: [Text]) -> Bool {
+  any word in words {
+    name = name_of(word)
+    not (is_roof_field(name) or is_stock_field(name) or name == "from")
+  }
+}
+
 // The value in the last `name=value` that has this name.
 pub spec fn given(words: [Text], name: [u8]) -> [u8]? {
   last = words.last() else return none

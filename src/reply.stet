@@ -1,7 +1,7 @@
 // Works out the reply to a datagram, from that datagram alone.
 import decimal
 import ./cuts
-import ./meaning { could_be_millimeters, number }
+import ./meaning { could_be_millimeters, has_mistyped_name, number }
 import ./measured { covers_measured_roof }
 import ./order { Lot }
 import ./pitch { Pitch }
@@ -41,6 +41,11 @@ pub fn answer(datagram: [u8]) -> Text? uses nothing {
 
   // Nobody is given sheets for an overhang, a lap or a rib that's too small to be millimeters.
   claim if request.open(datagram) is some(envelope) and not could_be_millimeters(envelope.fields) {
+    result is some(text) and "ERR ".bytes.is_prefix_of(text)
+  }
+
+  // Nor is anybody whose request has a mistyped name, which would leave a setting at its default.
+  claim if request.open(datagram) is some(envelope) and has_mistyped_name(envelope.fields) {
     result is some(text) and "ERR ".bytes.is_prefix_of(text)
   }
 

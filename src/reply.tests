@@ -195,6 +195,29 @@ test "a name that's empty, too long or has any other mark is malformed" {
   expect ask("LIST a {longer_gable} {extra}") == "ERR a malformed\n"
 }
 
+test "a stray key anywhere in a field's name is refused, and by name if a name may have that key" {
+  verb = each("LIST", "CUTS")
+  required = "shape length width pitch overhang"
+  optional = "rise truck profile sheet rib sidelap turn endlap cap shortest step longest from"
+  name = each("{required} {optional}".words().list())
+  others = longer_gable.words().filter(word => not word.starts_with("{name}=")).join(" ")
+  for key in u8('!')..=u8('~') {
+    if key == '=' { continue }
+    for at in 0..=name.size {
+      typed = "{name[..at]}{Char(key)}{name[at..]}"
+      reason = if not (key.is_letter() or key.is_digit() or "-_".has(key)) {
+        "malformed"
+      } else if required.words().has(name) {
+        "missing {name}"
+      } else {
+        "unknown {typed.lower_ascii()}"
+      }
+
+      expect (typed, ask("{verb} a {others} {typed}=200")) == (typed, "ERR a {reason}\n")
+    }
+  }
+}
+
 test "an id with a hyphen or an underscore gets no reply" {
   expect answer("LIST {each("a-1", "a_1")} {longer_gable}") is none
 }

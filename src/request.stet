@@ -2,7 +2,7 @@
 import decimal
 import ./meaning {
   describe_mill, describe_roof, describe_stock, given, is_mill_field, is_pitch, is_request,
-  is_roof_field, is_stock_field, number,
+  is_roof_field, is_stock_field, is_well_formed, number,
 }
 import ./pitch { Pitch }
 import ./rise { Rise, is_too_steep, nearest_pitch, span_of, steepened_to_cover }
@@ -98,6 +98,11 @@ pub fn Envelope.read(self) -> Request {
     }
   }
 
+  // The refusal that names no field is kept for a word that has no name to give.
+  claim if fails :malformed {
+    any word in @fields { not is_well_formed(word) }
+  }
+
   var fields = Fields.new(@fields)
   has_rise = fields.unread.has("rise")
   roof = fields.roof()
@@ -133,6 +138,10 @@ fn Fields.new(words: [Text]) -> Fields {
       (name, rest) = word.cut('=')
       rest is some(value) and result.unread.get(name) is some(kept) and kept == value
     }
+  }
+
+  claim if fails :malformed {
+    any word in words { not is_well_formed(word) }
   }
 
   var unread = Map<Text, Text>()
