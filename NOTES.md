@@ -17,8 +17,9 @@
 10. Every sheet on my list, grouped or not, is a length that my mill sells and my truck carries.
 11. Every piece of my roof is cut from exactly one sheet, and the parts that share a sheet fit in it end to end.
 12. The pitch that my list shows is the one that its sheets and cuts were worked out from.
-13. A request without `rise` gets the reply that it got before there was such a field, except where rule 14 refuses it.
+13. A request without `rise` gets the reply that it got before there was such a field, except that rule 14 refuses more ribs, and a name with `-` or `_` is refused like any other unknown name.
 14. A rib of 2 to 19 is too small to be millimeters, so it's refused, and never guessed.
+15. A field whose name is mistyped never gets me a list.
 
 ## Other rules
 - Upside down means painted side down. An offcut may be turned end for end, but only if its profile's ribs are the same both ways.

@@ -57,12 +57,14 @@ A refusal is `ERR`, the id and a reason. A datagram with no verb and id gets no 
 | Reason | Meaning |
 |-|-|
 | `missing NAME`, `invalid NAME`, `repeated NAME`, `unknown NAME` | that field is at fault |
-| `malformed` | a word isn't `name=value` |
+| `malformed` | a word isn't `name=value`, with a name of 1 to 16 letters, digits, `-` or `_` |
 | `pitch-and-rise` | the request has both |
 | `no-cover` | `rib` and `sidelap` add up to more than `sheet` |
 | `no-length` | `shortest` is more than `longest` or `truck` |
 | `too-many-sheets` | the faces' columns times their courses come to over 10,000 |
 | `pad` | the request was too short for its reply |
+
+A mistyped name is never taken for a field's. `end-lap=200` gets `unknown end-lap`, and `over-hang=600` in place of `overhang` gets `missing overhang`. A name that's empty, too long or has any other character, as in `end.lap=200`, gets `malformed`.
 
 ## A rise in place of a pitch
 `rise` is measured without the overhang. It's reached over half of `width` for `gable`, and half of the shorter wall for `hip`. For `mono` it's how much higher one wall is than the other, over all of `width`.
@@ -130,6 +132,7 @@ The proofs run from a datagram's bytes to the text that's sent back. They cover 
 - A request is only accepted if every measurement is there, every word is a known field, and no field has two different values. Each value is used as it was written, and a field that's left out gets the default in the table above.
 - A request is never accepted with both a pitch and a rise, or with a rise that's out of range.
 - A request with an overhang of 1 to 99, an end lap under 50, a side lap under 20 or a rib of 2 to 19 is refused.
+- A request with a name that isn't a field's, letter for letter in any case, is refused. The reason is only `malformed` if some word isn't `name=value`, as the table of reasons describes that.
 - A `LIST` and every page of `CUTS` for the same fields are about the same sheets, planned for that roof, that truck and that mill.
 
 **The sheets**

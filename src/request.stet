@@ -60,7 +60,7 @@ pub fn open(datagram: [u8]) -> Envelope? {
 
   words = datagram.utf8_lossy().words().map(word => copy word)
   [verb, id, ..] = words[..] else return none
-  if not is_name(id) { return none }
+  if not is_id(id) { return none }
 
   // A phone's keyboard may change the case of a word.
   Envelope {
@@ -70,9 +70,15 @@ pub fn open(datagram: [u8]) -> Envelope? {
   }
 }
 
-// Only such words are repeated in a reply.
-fn is_name(word: Str) -> Bool {
+// An id and a field's name are the only words that are repeated in a reply.
+fn is_id(word: Str) -> Bool {
   1 <= word.size <= max_name_size and word.bytes.all(b => b.is_letter() or b.is_digit())
+}
+
+// No field has a `-` or a `_`. They're let through so that a refusal can name the mistyped word.
+fn is_name(word: Str) -> Bool {
+  1 <= word.size <= max_name_size
+    and word.bytes.all(b => b.is_letter() or b.is_digit() or b is '-' | '_')
 }
 
 pub fn Envelope.read(self) -> Request {
