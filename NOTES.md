@@ -1,8 +1,7 @@
 # Notes
 
 ## Open questions about the spec
-1. **May a rise's sheets stop short of the ridge?** The ticket asks for the nearest tenth of a degree, but a pitch that's rounded down can give sheets that don't cover the roof that was measured, against rule 1. On a gable 6 m wide with `overhang=600`, `rise=1735` is 30.04 degrees, and the sheets for 30.0 are 2 mm short. With `rise=11157` they're 44 mm short. Rule 1 is kept, so just those roofs get the next tenth up, here `pitch 30.1` and `pitch 75.0`.
-2. **Is "steeper than 75 degrees" judged before rounding?** It's taken to be, so on that gable `rise=11197`, which is 75.001 degrees, is refused.
+None.
 
 ## Rules that must always hold
 1. The sheets that I'm told to buy cover every face of my roof, with at least the overlap that I asked for.
