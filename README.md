@@ -21,7 +21,15 @@ The reply is:
 
 That's eight sheets of 4,770 mm, and so on. Each is 870 mm wide, and is laid 760 mm from the last. `waste` is the sheet steel that's cut away, so it doesn't include laps. Unless the request gives its mill's lengths, no shortest sheet is assumed, so a list may hold very short ones, even under 100 mm.
 
-**If you run the server,** know that it limits no sender, so a flood can crowd out dealers. A firewall is the place to stop that. About 20 requests a second can crowd out the largest roofs, 1,000 a second those the size of a school, and 10,000 a second everyone.
+**If you run the server,** know that it limits no sender, so a flood can crowd out dealers. A firewall is the place to stop that, and these rates are safe to let through:
+
+| To keep answering | Columns times courses | Requests a second |
+|-|-|-|
+| houses | up to 200 | 2,000 |
+| schools too | up to 1,000 | 100 |
+| every roof, even the largest | up to 10,000 | 4 |
+
+Each rate is for all senders and all sizes of roof together, in bursts of ten at most. A firewall can't tell one size from another, so only the last protects every dealer. They were measured on four cores, with the slowest roofs known of each size, and nobody went unanswered at twice the rate. On a slower or busier machine, run slow/flood.py to check them.
 
 ## Requests
 A request is one datagram of at most 1,500 bytes. It has `LIST` or `CUTS`, an id of 1 to 16 letters or digits that the reply repeats, and then fields in any order and any case. If no reply comes, send it again. Lengths are whole millimeters.
@@ -177,6 +185,7 @@ A rise's pitch is checked on every call too, in whole numbers, for a slope that 
 - Counting a roof's columns and courses, which decides `too-many-sheets` and whether it takes turns.
 - That each size of roof joins its own line, that the lines hold 128 and 256, and that turns come round.
 - Receiving datagrams, and that a flood of roofs that take turns doesn't hold up a house.
+- The rates that are safe to let through, which slow/flood.py measures. A roof that's slower than any known could lower them.
 
 test/wire.py asks the real server about 600 random roofs, drawn from every field's range, and about each again with a random mill, and with a rise. It rebuilds each that's answered, and checks it against geometry, courses and sharing of its own.
 

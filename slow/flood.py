@@ -17,7 +17,7 @@ sys.path.insert(0, str(pathlib.Path(__file__).parent.parent / "test"))
 from load import HOUSE, SCHOOL, SLOWEST, STORE, connect, running_server
 
 # These are README.md's. Each is in requests a second, with the roofs that it keeps answered.
-SAFE_RATES = {10_000: [HOUSE], 1000: [HOUSE, SCHOOL], 20: [HOUSE, SCHOOL, STORE]}
+SAFE_RATES = {2000: [HOUSE], 100: [HOUSE, SCHOOL], 4: [HOUSE, SCHOOL, STORE]}
 BURST = 10
 
 # Each rate is tried at this many times itself.
