@@ -58,6 +58,8 @@ The defaults are typical figures, and no mill's own.
 
 **Nothing is converted.** An overhang, a lap or a rib that's too small to be millimeters, such as `overhang=2` for feet, `endlap=15` for centimeters or `rib=3` for inches, is refused as `invalid`. A slip that stays inside the ranges can't be caught: `overhang=120`, `rib=25` or `step=50` meant as centimeters gets a list for that many millimeters.
 
+**Look at the figure after `roof=`,** which is the roof's area in square meters. A wall in centimeters can't be caught either, since a canopy can be that narrow. A gable with `length=8100 pitch=30 overhang=600` shows `roof=77.3` for `width=6000`, but `width=600` shows `roof=19.3`, and gets sheets of 1,040 mm where the house needs 4,157.
+
 **Pad a request with spaces to 400 bytes,** as `ask` does. A reply is at most 1,200 bytes, and at most three times the size of its request, so that a forged sender can't use the server to flood someone. If a list doesn't fit, similar lengths are rounded up together, and a last line such as `grouped +1870` says how many millimeters that added in all.
 
 A refusal is `ERR`, the id and a reason. A datagram with no verb and id gets no reply.

@@ -175,6 +175,13 @@ test "every rib in range gets its answer if it leaves room for a lap, and every 
   }
 }
 
+test "a wall that could be centimeters gets its list, whose area shows the slip" {
+  (width, sheets, area) = each((6000, "26x4157", "77.3"), (600, "26x1040", "19.3"))
+  text = "LIST a {longer_gable.replace("width=6000", "width={width}")}"
+  expect line_of(text, "sheets") == "sheets {sheets}"
+  expect line_of(text, "m2").starts_with("m2 roof={area} ")
+}
+
 test "a name with a hyphen or an underscore is named in its refusal" {
   (extra, reason) = each(
     ("end-lap=200", "unknown end-lap"),
