@@ -135,6 +135,14 @@ A line of `CUTS` then has the ordered length, ` = `, and the sheet's parts with 
 
 First cut each part off square at its length, and then treat it as a sheet of its own. No part is turned in order to share, so `turn=no` doesn't prevent it. Parts may fill a sheet exactly, with nothing allowed for a cut's width. The heading and `from` count sheets, in the order that they were started.
 
+**Longer sheets can cost more.** A slope gets the fewest courses that will do, even where more would take less steel, since each end lap needs a purlin and can leak. So a longer `longest`, or a longer `truck`, can buy more steel. Asking again with a smaller `longest` may save some, at the price of more laps:
+
+    barn='shape=gable length=10300 width=3700 rise=1100 overhang=300 shortest=2000 step=500'
+    ask LIST k10 $barn longest=3000
+    ask LIST k11 $barn longest=2500
+
+The first gets `sheets 30x3000` and `bought=78.3`, with no end lap. The second gets `sheets 40x2000` and `bought=69.6`, with an end lap across each face.
+
 ## What's proved
 The proofs run from a datagram's bytes to the text that's sent back. They cover every request on which the server doesn't panic, and a panic sends nothing.
 

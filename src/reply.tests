@@ -361,6 +361,14 @@ test "a long slope's courses differ by a step at most" {
     """
 }
 
+test "the fewest courses come first, even where shorter sheets would take less steel" {
+  barn = "shape=gable length=10300 width=3700 rise=1100 overhang=300 shortest=2000 step=500"
+  (longest, sheets, bought) = each((3000, "30x3000", "78.3"), (2500, "40x2000", "69.6"))
+  text = padded("LIST a {barn} longest={longest}")
+  expect line_of(text, "sheets") == "sheets {sheets}"
+  expect line_of(text, "m2").contains(" bought={bought} ")
+}
+
 test "parts share a sheet even if they can't be turned" {
   gable = "shape=gable length=8000 width=4200 pitch=30 overhang=600 profile=box {shop}"
   expect line_of(padded("LIST a {gable}"), "sheets") == "sheets 10x3000 20x2000"
