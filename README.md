@@ -150,7 +150,7 @@ The proofs run from a datagram's bytes to the text that's sent back. They cover 
 - A request is only accepted if every measurement is there, every word is a known field, and no field has two different values. Each value is used as it was written, and a field that's left out gets the default in the table above.
 - A request is never accepted with both a pitch and a rise, or with a rise that's out of range.
 - A request with an overhang of 1 to 99, an end lap under 50, a side lap under 20 or a rib of 2 to 19 is refused.
-- A request with a name that isn't a field's, letter for letter in any case, is refused. The reason is only `malformed` if some word isn't `name=value`, as the table of reasons describes that.
+- A request is refused if a name isn't spelled just as some field's is, apart from its case. It's only found malformed if some word isn't `name=value`, with a name of 1 to 16 letters, digits, `-` or `_`. The wording of the refusal is only tested.
 - A `LIST` and every page of `CUTS` for the same fields are about the same sheets, planned for that roof, that truck and that mill.
 
 **The sheets**
