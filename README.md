@@ -186,7 +186,6 @@ A rise's pitch is checked on every call too, in whole numbers, for a slope that 
 ## What's only tested
 - That every valid request is accepted without a panic, that the fields' ranges are those in the table, and which reason a refusal gives.
 - Finding a rise's nearest tenth, telling that it's steeper than 75 degrees, and that the ridge pieces span the hips as they were measured.
-- That a request without `rise` gets the reply that it got before there was such a field, apart from the refusals that rule 13 in NOTES.md names.
 - The `m2` and `grouped` lines, and that `cover` is the distance between the columns.
 - That no more pieces are laid than the roof needs, that none is longer than it has to be, and that a hip gets no more ridge pieces than it would need if it were 2 mm longer.
 - That any offcuts are reused, and that grouping stops as soon as a list fits.
