@@ -2,14 +2,14 @@
 // lines may not fit in one datagram, so the client asks for them a page at a time.
 import ./cutting { Part }
 import ./layout { Piece }
-import ./packing { Sheet }
+import ./packing { Sheet, is_usable_sheet }
 import ./protocol { is_page, room_that_is_enough, spelled_page, spelled_part, spelled_sheet }
 import ./stock { Stock }
 
 // Lists as many sheets as fit in `room` bytes, and at least one. Sheets are numbered from 1.
 pub fn page(id: Str, sheets: [Sheet], stock: Stock, first: Int, room: Int) -> Text {
   require 1 <= first <= sheets.size
-  proved require every sheet in sheets { packing.is_usable(sheet, stock) }
+  proved require every sheet in sheets { is_usable_sheet(sheet, stock) }
 
   claim is_page(result, id, sheets, stock, first)
   claim result.size <= max(room, room_that_is_enough(id, stock))

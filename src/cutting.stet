@@ -22,7 +22,7 @@ pub spec fn fit_end_to_end(piece: Piece, offcut: Piece, stock: Stock, length: In
 }
 
 // Some sheet is long enough for the part, and its pieces can really be cut from it.
-pub spec fn is_usable(part: Part, stock: Stock) -> Bool {
+pub spec fn is_usable_part(part: Part, stock: Stock) -> Bool {
   1 <= part.piece.length <= part.length <= stock.longest_sheet()
     and if part.offcut is some(offcut) {
       stock.can_turn
@@ -31,7 +31,7 @@ pub spec fn is_usable(part: Part, stock: Stock) -> Bool {
     }
 }
 
-pub spec fn times_cut(parts: [Part], piece: Piece) -> Int {
+pub spec fn times_in_parts(parts: [Part], piece: Piece) -> Int {
   parts.count(part => part.piece == piece) + parts.count(part => part.offcut == piece)
 }
 
@@ -39,16 +39,16 @@ pub spec fn times_cut(parts: [Part], piece: Piece) -> Int {
 pub fn nest(pieces: [Piece], stock: Stock) -> List<Part> {
   proved require every piece in pieces { 1 <= piece.length <= stock.longest_sheet() }
 
-  claim every part in result { is_usable(part, stock) }
-  claim every piece: Piece { times_cut(result, piece) == pieces.count_of(piece) }
+  claim every part in result { is_usable_part(part, stock) }
+  claim every piece: Piece { times_in_parts(result, piece) == pieces.count_of(piece) }
 
   // Square pieces are taken first, so that the search for a partner never has to pass over them.
   var waiting = pieces.sorted_by(piece => (piece.is_square(), piece.length)), parts = List<Part>()
   while waiting.pop() is some(piece) {
     invariant every other in waiting { 1 <= other.length <= stock.longest_sheet() }
-    invariant every part in parts { is_usable(part, stock) }
+    invariant every part in parts { is_usable_part(part, stock) }
     invariant every other: Piece {
-      times_cut(parts, other) + waiting.count_of(other) == pieces.count_of(other)
+      times_in_parts(parts, other) + waiting.count_of(other) == pieces.count_of(other)
     }
 
     if best_partner(piece, waiting, stock) is some(at) {

@@ -1,5 +1,5 @@
 // Decides which parts are cut from which sheet, and how long a sheet is ordered.
-import ./cutting { Part }
+import ./cutting { Part, is_usable_part, times_in_parts }
 import ./layout { Piece }
 import ./stock { Mill, Stock, is_sold }
 
@@ -9,12 +9,12 @@ const max_parts = 4
 pub data Sheet { length: Int, used: Int, parts: List<Part> }
 
 // The sheet can be ordered, and its parts and their pieces can really be cut from it.
-pub spec fn is_usable(sheet: Sheet, stock: Stock) -> Bool {
+pub spec fn is_usable_sheet(sheet: Sheet, stock: Stock) -> Bool {
   is_sold(sheet.length, stock)
     and 1 <= sheet.parts.size <= (if stock.mill is none { 1 } else { 4 })
     and sheet.parts.sum(part => part.length) == sheet.used
     and sheet.used <= sheet.length
-    and every part in sheet.parts { cutting.is_usable(part, stock) }
+    and every part in sheet.parts { is_usable_part(part, stock) }
 }
 
 // No shorter sheet that's sold would hold its parts.
@@ -24,8 +24,8 @@ pub spec fn is_shortest(sheet: Sheet, stock: Stock) -> Bool {
   }
 }
 
-pub spec fn times_cut(sheets: [Sheet], piece: Piece) -> Int {
-  sheets.sum(sheet => cutting.times_cut(sheet.parts, piece))
+pub spec fn times_in_sheets(sheets: [Sheet], piece: Piece) -> Int {
+  sheets.sum(sheet => times_in_parts(sheet.parts, piece))
 }
 
 // The length that's ordered for a sheet of which this much is used.
@@ -35,10 +35,12 @@ spec fn ordered(used: Int, mill: Mill) -> Int {
 
 // The sheets are in the order that they were started.
 pub fn pack(parts: [Part], stock: Stock) -> List<Sheet> {
-  proved require every part in parts { cutting.is_usable(part, stock) }
+  proved require every part in parts { is_usable_part(part, stock) }
 
-  claim every sheet in result { is_usable(sheet, stock) and is_shortest(sheet, stock) }
-  claim every piece: Piece { times_cut(result, piece) == cutting.times_cut(parts, piece) }
+  claim every sheet in result { is_usable_sheet(sheet, stock) and is_shortest(sheet, stock) }
+  claim every piece: Piece {
+    times_in_sheets(result, piece) == times_in_parts(parts, piece)
+  }
 
   // Sharing never buys more steel than a sheet for each part would.
   claim if stock.mill is some(mill) {
@@ -48,32 +50,36 @@ pub fn pack(parts: [Part], stock: Stock) -> List<Sheet> {
   mill = stock.mill else return parts.map(part => sheet_for(part, stock))
   var waiting = parts.sorted_by(part => part.length), sheets = List<Sheet>()
   while waiting.pop() is some(part) {
-    invariant every other in waiting { cutting.is_usable(other, stock) }
-    invariant every sheet in sheets { is_usable(sheet, stock) and is_shortest(sheet, stock) }
+    invariant every other in waiting { is_usable_part(other, stock) }
+    invariant every sheet in sheets { is_usable_sheet(sheet, stock) and is_shortest(sheet, stock) }
     invariant every sheet in sheets { sheet.length == ordered(sheet.used, mill) }
     invariant every piece: Piece {
-      times_cut(sheets, piece) + cutting.times_cut(waiting, piece)
-        == cutting.times_cut(parts, piece)
+      times_in_sheets(sheets, piece) + times_in_parts(waiting, piece)
+        == times_in_parts(parts, piece)
     }
 
     invariant sheets.sum(sheet => sheet.length) + waiting.sum(other => ordered(other.length, mill))
       <= parts.sum(other => ordered(other.length, mill))
 
-    place(part, edit sheets, stock, mill)
+    put_on_a_sheet(part, edit sheets, stock, mill)
   }
 
   sheets
 }
 
-fn place(part: Part, edit sheets: List<Sheet>, stock: Stock, mill: Mill) {
-  proved require stock.mill == mill and cutting.is_usable(part, stock)
-  proved require every sheet in sheets { is_usable(sheet, stock) and is_shortest(sheet, stock) }
+fn put_on_a_sheet(part: Part, edit sheets: List<Sheet>, stock: Stock, mill: Mill) {
+  proved require stock.mill == mill and is_usable_part(part, stock)
+  proved require every sheet in sheets {
+    is_usable_sheet(sheet, stock) and is_shortest(sheet, stock)
+  }
+
   proved require every sheet in sheets { sheet.length == ordered(sheet.used, mill) }
 
-  claim every sheet in sheets { is_usable(sheet, stock) and is_shortest(sheet, stock) }
+  claim every sheet in sheets { is_usable_sheet(sheet, stock) and is_shortest(sheet, stock) }
   claim every sheet in sheets { sheet.length == ordered(sheet.used, mill) }
   claim every piece: Piece {
-    times_cut(sheets, piece) == times_cut(old sheets, piece) + cutting.times_cut([part], piece)
+    times_in_sheets(sheets, piece)
+      == times_in_sheets(old sheets, piece) + times_in_parts([part], piece)
   }
 
   claim sheets.sum(sheet => sheet.length)
@@ -87,9 +93,9 @@ fn place(part: Part, edit sheets: List<Sheet>, stock: Stock, mill: Mill) {
 }
 
 fn sheet_for(part: Part, stock: Stock) -> Sheet {
-  proved require cutting.is_usable(part, stock)
+  proved require is_usable_part(part, stock)
 
-  claim is_usable(result, stock) and is_shortest(result, stock)
+  claim is_usable_sheet(result, stock) and is_shortest(result, stock)
   claim result.parts == [part] and result.used == part.length
   claim result.length == stock.sheet_to_hold(part.length)
 
@@ -97,11 +103,11 @@ fn sheet_for(part: Part, stock: Stock) -> Sheet {
 }
 
 fn Sheet.add(edit self, part: Part, stock: Stock) {
-  proved require is_usable(self, stock) and cutting.is_usable(part, stock)
+  proved require is_usable_sheet(self, stock) and is_usable_part(part, stock)
   proved require stock.mill is not none and @parts.size < 4
   proved require @used + part.length <= stock.longest_sheet()
 
-  claim is_usable(self, stock) and is_shortest(self, stock)
+  claim is_usable_sheet(self, stock) and is_shortest(self, stock)
   claim @parts == old @parts + [part]
   claim @length == stock.sheet_to_hold(old @used + part.length)
 
@@ -111,15 +117,15 @@ fn Sheet.add(edit self, part: Part, stock: Stock) {
 }
 
 // How much longer the sheet would be ordered if the part joined it. It's none if the part may not.
-// A short part's own sheet would be `shortest` long, so the rise has to be less than that.
-spec fn rise_for(part: Part, sheet: Sheet, mill: Mill, longest: Int) -> Int? {
+// A short part's own sheet would be `shortest` long, so this has to be less than that.
+spec fn growth_for(part: Part, sheet: Sheet, mill: Mill, longest: Int) -> Int? {
   used = sheet.used + part.length
-  rise = ordered(used, mill) - sheet.length
+  growth = ordered(used, mill) - sheet.length
   has_room = sheet.parts.size < 4 and used <= longest
-  if has_room and part.length < mill.shortest and rise < mill.shortest { rise } else { none }
+  if has_room and part.length < mill.shortest and growth < mill.shortest { growth } else { none }
 }
 
-// The first of the sheets whose length rises least, if the part may join any.
+// The first of the sheets whose length grows least, if the part may join any.
 fn best_sheet(part: Part, sheets: [Sheet], mill: Mill, longest: Int) -> Int? {
   proved require part.length >= 1
   proved require every sheet in sheets { sheet.length == ordered(sheet.used, mill) }
@@ -128,27 +134,27 @@ fn best_sheet(part: Part, sheets: [Sheet], mill: Mill, longest: Int) -> Int? {
 
   if part.length >= mill.shortest { return none }
 
-  // This may look at 10,000 sheets for each part. A rise is a whole number of steps, so keeping
-  // the most that would still do lets it pass over a sheet without dividing.
-  var best: Int? = none, most_rise = (mill.shortest - 1) / mill.step * mill.step
+  // This may look at 10,000 sheets for each part. A sheet grows by whole steps, so keeping the
+  // most growth that would still do lets it pass over a sheet without dividing.
+  var best: Int? = none, most_growth = (mill.shortest - 1) / mill.step * mill.step
   for at, sheet in sheets {
     invariant is_best(best, part, sheets[..at], mill, longest)
 
-    // `most_rise` is the last whole step that's under the rise to beat.
-    invariant most_rise >= 0 and most_rise % mill.step == 0
+    // `most_growth` is the last whole step that's under the growth to beat.
+    invariant most_growth >= 0 and most_growth % mill.step == 0
     invariant if best is some(chosen) {
-      rise_for(part, sheets[chosen], mill, longest) == most_rise + mill.step
+      growth_for(part, sheets[chosen], mill, longest) == most_growth + mill.step
     } else {
-      most_rise < mill.shortest <= most_rise + mill.step
+      most_growth < mill.shortest <= most_growth + mill.step
     }
 
     used = sheet.used + part.length
-    proof whole_steps(sheet.used, used, most_rise, mill)
-    if used <= min(sheet.length + most_rise, longest) and sheet.parts.size < max_parts {
-      rise = mill.round_up(used) - sheet.length
-      if rise == 0 { return at }
+    proof whole_steps(sheet.used, used, most_growth, mill)
+    if used <= min(sheet.length + most_growth, longest) and sheet.parts.size < max_parts {
+      growth = mill.round_up(used) - sheet.length
+      if growth == 0 { return at }
       best = at
-      most_rise = rise - mill.step
+      most_growth = growth - mill.step
     }
   }
 
@@ -156,21 +162,25 @@ fn best_sheet(part: Part, sheets: [Sheet], mill: Mill, longest: Int) -> Int? {
 }
 
 spec fn is_best(best: Int?, part: Part, sheets: [Sheet], mill: Mill, longest: Int) -> Bool {
-  chosen = best else return every sheet in sheets { rise_for(part, sheet, mill, longest) is none }
+  chosen = best else return every sheet in sheets { growth_for(part, sheet, mill, longest) is none }
   0 <= chosen < sheets.size
-    and rise_for(part, sheets[chosen], mill, longest) is some(least)
+    and growth_for(part, sheets[chosen], mill, longest) is some(least)
     and every at, sheet in sheets {
-      if rise_for(part, sheet, mill, longest) is some(rise) {
-        least < rise or (least == rise and chosen <= at)
+      if growth_for(part, sheet, mill, longest) is some(growth) {
+        least < growth or (least == growth and chosen <= at)
       }
     }
 }
 
-// A sheet that's used further rises by whole steps, and by no more of them than it has to.
+// A sheet that's used further grows by whole steps, and by no more of them than it has to.
 proof fn whole_steps(before: Int, after: Int, most: Int, mill: Mill) {
   require before <= after, most >= 0, most % mill.step == 0
 
-  spec rise = ordered(after, mill) - ordered(before, mill)
-  claim rise >= 0 and rise % mill.step == 0
-  claim if after <= ordered(before, mill) + most { rise <= most } else { rise >= most + mill.step }
+  spec growth = ordered(after, mill) - ordered(before, mill)
+  claim growth >= 0 and growth % mill.step == 0
+  claim if after <= ordered(before, mill) + most {
+    growth <= most
+  } else {
+    growth >= most + mill.step
+  }
 }

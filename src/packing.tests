@@ -28,13 +28,13 @@ test "a part that's at least the shortest length starts a sheet, even if another
   expect packed([1500, 999], coarse) == [(4000, [1500, 999])]
 }
 
-test "a short part joins the sheet that rises least, and the first of those that tie" {
+test "a short part joins the sheet that grows least, and the first of those that tie" {
   expect packed([2500, 2100, 400], shop) == [(2500, [2500]), (2500, [2100, 400])]
   expect packed([2500, 2100, 401], shop) == [(3000, [2500, 401]), (2500, [2100])]
   expect packed([2200, 2100, 300], shop) == [(2500, [2200, 300]), (2500, [2100])]
 }
 
-test "a part joins a sheet only if that rises by less than the shortest length" {
+test "a part joins a sheet only if that grows by less than the shortest length" {
   mill = Mill { shortest: 2000, step: 1 }
   expect packed([2000, 1999], mill) == [(3999, [2000, 1999])]
   expect packed([1807, 1807], Mill { ..mill, step: 500 }) == [(2000, [1807]), (2000, [1807])]

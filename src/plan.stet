@@ -3,7 +3,7 @@ import ./cover { covers, covers_roof }
 import ./cutting
 import ./layout { Piece }
 import ./order { Lot }
-import ./packing { Sheet, is_shortest, is_usable, times_cut }
+import ./packing { Sheet, is_shortest, is_usable_sheet, times_in_sheets }
 import ./ridge { are_caps_for, are_ridges_of }
 import ./roof { Face, Roof }
 import ./stock { Stock }
@@ -27,8 +27,10 @@ pub type Plan {
   claim covers_roof(@pieces, @roof, @stock)
   claim every face in @faces { covers(@pieces, face, @stock) }
   claim every piece in @pieces { piece.x % @stock.rib == 0 }
-  claim every piece: Piece { times_cut(@sheets, piece) == @pieces.count_of(piece) }
-  claim every sheet in @sheets { is_usable(sheet, @stock) and is_shortest(sheet, @stock) }
+  claim every piece: Piece { times_in_sheets(@sheets, piece) == @pieces.count_of(piece) }
+  claim every sheet in @sheets {
+    is_usable_sheet(sheet, @stock) and is_shortest(sheet, @stock)
+  }
   claim are_ridges_of(@roof, @ridges) and are_caps_for(@ridges, @stock, @caps)
   claim @caps.length <= @stock.truck
 

@@ -197,13 +197,13 @@ def check_packing(roof, sheets):
 
     model = []
     for length in sorted((part.length for _, parts in sheets for part in parts), reverse=True):
-        rises = [
+        growths = [
             (ordered([*held, length]) - ordered(held), at)
             for at, held in enumerate(model if length < roof["shortest"] else [])
             if len(held) < 4 and sum(held) + length <= sold[-1]
         ]
-        if rises and min(rises)[0] < roof["shortest"]:
-            model[min(rises)[1]].append(length)
+        if growths and min(growths)[0] < roof["shortest"]:
+            model[min(growths)[1]].append(length)
         else:
             model.append([length])
     cut = [(length, [part.length for part in parts]) for length, parts in sheets]
