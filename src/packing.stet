@@ -6,6 +6,9 @@ import ./stock { Mill, Stock, is_sold }
 const max_parts = 4
 
 // Its parts lie end to end, and are parted by square cuts. They take up `used` of its `length`.
+//
+// `used` is the sum of the parts' lengths, as `is_usable_sheet` says. It's kept for `best_sheet`,
+// which can take three times as long if it adds them up for every sheet that it looks at.
 pub data Sheet { length: Int, used: Int, parts: List<Part> }
 
 // The sheet can be ordered, and its parts and their pieces can really be cut from it.
@@ -33,11 +36,19 @@ spec fn ordered(used: Int, mill: Mill) -> Int {
   mill.shortest + max(used - mill.shortest, 0).ceil_div(mill.step) * mill.step
 }
 
+// What's true of each sheet all through packing. With a mill, it spells out which length is the
+// shortest, so that sheets' lengths can be compared and added up.
+spec fn is_well_packed(sheet: Sheet, stock: Stock) -> Bool {
+  is_usable_sheet(sheet, stock)
+    and is_shortest(sheet, stock)
+    and if stock.mill is some(mill) { sheet.length == ordered(sheet.used, mill) }
+}
+
 // The sheets are in the order that they were started.
 pub fn pack(parts: [Part], stock: Stock) -> List<Sheet> {
   proved require every part in parts { is_usable_part(part, stock) }
 
-  claim every sheet in result { is_usable_sheet(sheet, stock) and is_shortest(sheet, stock) }
+  claim every sheet in result { is_well_packed(sheet, stock) }
   claim every piece: Piece {
     times_in_sheets(result, piece) == times_in_parts(parts, piece)
   }
@@ -51,8 +62,7 @@ pub fn pack(parts: [Part], stock: Stock) -> List<Sheet> {
   var waiting = parts.sorted_by(part => part.length), sheets = List<Sheet>()
   while waiting.pop() is some(part) {
     invariant every other in waiting { is_usable_part(other, stock) }
-    invariant every sheet in sheets { is_usable_sheet(sheet, stock) and is_shortest(sheet, stock) }
-    invariant every sheet in sheets { sheet.length == ordered(sheet.used, mill) }
+    invariant every sheet in sheets { is_well_packed(sheet, stock) }
     invariant every piece: Piece {
       times_in_sheets(sheets, piece) + times_in_parts(waiting, piece)
         == times_in_parts(parts, piece)
@@ -69,14 +79,9 @@ pub fn pack(parts: [Part], stock: Stock) -> List<Sheet> {
 
 fn put_on_a_sheet(part: Part, edit sheets: List<Sheet>, stock: Stock, mill: Mill) {
   proved require stock.mill == mill and is_usable_part(part, stock)
-  proved require every sheet in sheets {
-    is_usable_sheet(sheet, stock) and is_shortest(sheet, stock)
-  }
+  proved require every sheet in sheets { is_well_packed(sheet, stock) }
 
-  proved require every sheet in sheets { sheet.length == ordered(sheet.used, mill) }
-
-  claim every sheet in sheets { is_usable_sheet(sheet, stock) and is_shortest(sheet, stock) }
-  claim every sheet in sheets { sheet.length == ordered(sheet.used, mill) }
+  claim every sheet in sheets { is_well_packed(sheet, stock) }
   claim every piece: Piece {
     times_in_sheets(sheets, piece)
       == times_in_sheets(old sheets, piece) + times_in_parts([part], piece)
@@ -95,7 +100,7 @@ fn put_on_a_sheet(part: Part, edit sheets: List<Sheet>, stock: Stock, mill: Mill
 fn sheet_for(part: Part, stock: Stock) -> Sheet {
   proved require is_usable_part(part, stock)
 
-  claim is_usable_sheet(result, stock) and is_shortest(result, stock)
+  claim is_well_packed(result, stock)
   claim result.parts == [part] and result.used == part.length
   claim result.length == stock.sheet_to_hold(part.length)
 
@@ -107,7 +112,7 @@ fn Sheet.add(edit self, part: Part, stock: Stock) {
   proved require stock.mill is not none and @parts.size < 4
   proved require @used + part.length <= stock.longest_sheet()
 
-  claim is_usable_sheet(self, stock) and is_shortest(self, stock)
+  claim is_well_packed(self, stock)
   claim @parts == old @parts + [part]
   claim @length == stock.sheet_to_hold(old @used + part.length)
 
