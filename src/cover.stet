@@ -2,7 +2,7 @@
 // a roof or lays pieces out.
 import ./layout { Piece }
 import ./pitch { level, slope_factor }
-import ./roof { Face, Roof, Shape, Side }
+import ./roof { Building, Face, Roof, Shape, Side }
 import ./stock { Stock }
 
 // A point on an unfolded face, in millimeters along its eave and up its slope.
@@ -58,10 +58,10 @@ pub spec fn covers(pieces: [Piece], face: Face, stock: Stock) -> Bool {
 pub spec fn is_on_roof(roof: Roof, side: Side, point: Point) -> Bool {
   opaque
 
-  along = roof.length + 2 * roof.overhang
-  across = roof.width + 2 * roof.overhang
+  along = roof.building.length + 2 * roof.overhang
+  across = roof.building.width + 2 * roof.overhang
   is_front_or_back = side == :front or side == :back
-  match roof.shape {
+  match roof.building.shape {
     :mono => side == :front and 0 <= point.x <= along and is_within_half(roof, point, 2 * across)
     :gable => is_front_or_back and 0 <= point.x <= along and is_within_half(roof, point, across)
     :hip => {
@@ -73,9 +73,9 @@ pub spec fn is_on_roof(roof: Roof, side: Side, point: Point) -> Bool {
   }
 }
 
-// Whether a point is at most half of `span` in from its eave, on the level.
-spec fn is_within_half(roof: Roof, point: Point, span: Int) -> Bool {
-  0 <= 2 * point.y * level <= span * slope_factor(roof.pitch)
+// Whether a point is at most half of `distance` in from its eave, on the level.
+spec fn is_within_half(roof: Roof, point: Point, distance: Int) -> Bool {
+  0 <= 2 * point.y * level <= distance * slope_factor(roof.pitch)
 }
 
 // The face is no smaller anywhere than its side of the roof.
@@ -114,7 +114,8 @@ pub proof fn faces_stand_for_roof(pieces: [Piece], faces: [Face], roof: Roof, st
 // are 9,200 by 7,200 mm, and each slope is 4,156.9 mm.
 pub proof fn a_house_has_its_corners(shape: Shape) {
   claim {
-    house = Roof { shape, length: 8000, width: 6000, pitch: 300, overhang: 600 }
+    building = Building { shape, length: 8000, width: 6000 }
+    house = Roof { building, pitch: 300, overhang: 600 }
     is_on_roof(house, :front, Point { x: 9200, y: 0 })
       and is_on_roof(house, :front, Point { x: 3600, y: 4156 })
       and is_on_roof(house, :front, Point { x: 3600, y: 8313 }) == (shape == :mono)

@@ -1,7 +1,7 @@
 // What a request's words mean, as README.md describes them. Only claims use this, and it calls
 // nothing that reads a request.
 import decimal
-import ./measured { is_steep_enough, span_from }
+import ./measured { double_run_from, is_steep_enough }
 import ./rise { is_too_steep, nearest_pitch }
 import ./roof { Roof }
 import ./stock { Mill, Stock }
@@ -53,17 +53,17 @@ pub spec fn is_pitch(value: [u8], tenths: Int) -> Bool {
 pub spec fn is_pitch_for_rise(roof: Roof, rise: Int) -> Bool {
   (rise == 0 or 100 <= rise <= 30_000)
     and is_steep_enough(roof, roof.pitch, rise)
-    and not is_too_steep(rise, span_from(roof, 0))
+    and not is_too_steep(rise, double_run_from(roof, 0))
     and {
-      nearest = nearest_pitch(rise, span_from(roof, 0))
+      nearest = nearest_pitch(rise, double_run_from(roof, 0))
       roof.pitch == nearest + if is_steep_enough(roof, nearest, rise) { 0 } else { 1 }
     }
 }
 
 pub spec fn describe_roof(words: [Text], roof: Roof) -> Bool {
-  given(words, "shape") == roof.shape.name.bytes
-    and number(words, "length", none) == roof.length
-    and number(words, "width", none) == roof.width
+  given(words, "shape") == roof.building.shape.name.bytes
+    and number(words, "length", none) == roof.building.length
+    and number(words, "width", none) == roof.building.width
     and number(words, "overhang", none) == roof.overhang
     and if given(words, "pitch") is some(value) {
       given(words, "rise") is none and is_pitch(value, roof.pitch)

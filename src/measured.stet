@@ -3,63 +3,65 @@
 import ./cover { Point, are_near, covers, is_on, is_under }
 import ./layout { Piece }
 import ./pitch { Pitch, level, slope_factor }
-import ./roof { Face, Roof, Side }
+import ./roof { Building, Face, Roof, Side }
 import ./stock { Stock }
 
 // Twice the level distance to the ridge, from a line that's `out` beyond the walls.
-pub spec fn span_from(roof: Roof, out: Int) -> Int {
-  match roof.shape {
-    :mono => 2 * (roof.width + 2 * out)
-    :gable => roof.width + 2 * out
-    :hip => min(roof.length, roof.width) + 2 * out
+pub spec fn double_run_from(roof: Roof, out: Int) -> Int {
+  match roof.building.shape {
+    :mono => 2 * (roof.building.width + 2 * out)
+    :gable => roof.building.width + 2 * out
+    :hip => min(roof.building.length, roof.building.width) + 2 * out
   }
 }
 
-// The slope that crosses half of `span` on the level, squared, is this over `4 * walls * walls`.
-spec fn scaled_slope(walls: Int, rise: Int, span: Int) -> Int {
-  span * span * (walls * walls + 4 * rise * rise)
+// The slope that crosses half of `distance` on the level, squared, is this over
+// `4 * walls * walls`. Here and below, `walls` and `eaves` are the double runs from those lines.
+spec fn scaled_slope(walls: Int, rise: Int, distance: Int) -> Int {
+  distance * distance * (walls * walls + 4 * rise * rise)
 }
 
-spec fn is_at_most_slope(up: Int, walls: Int, rise: Int, span: Int) -> Bool {
+spec fn is_at_most_slope(up: Int, walls: Int, rise: Int, distance: Int) -> Bool {
   opaque
 
-  up >= 0 and span >= 0 and 4 * walls * walls * up * up <= scaled_slope(walls, rise, span)
+  up >= 0 and distance >= 0 and 4 * walls * walls * up * up <= scaled_slope(walls, rise, distance)
 }
 
-spec fn is_at_least_slope(up: Int, walls: Int, rise: Int, span: Int) -> Bool {
+spec fn is_at_least_slope(up: Int, walls: Int, rise: Int, distance: Int) -> Bool {
   opaque
 
-  4 * walls * walls * up * up >= scaled_slope(walls, rise, span)
+  4 * walls * walls * up * up >= scaled_slope(walls, rise, distance)
 }
 
 // From eave to ridge at that pitch, rounded up to a whole millimeter.
 spec fn whole_slope(roof: Roof, pitch: Pitch) -> Int {
-  (span_from(roof, roof.overhang) * slope_factor(pitch)).ceil_div(2 * level)
+  (double_run_from(roof, roof.overhang) * slope_factor(pitch)).ceil_div(2 * level)
 }
 
 // Sheets for that pitch reach the ridge that was measured.
 pub spec fn is_steep_enough(roof: Roof, pitch: Pitch, rise: Int) -> Bool {
   opaque
 
-  eaves = span_from(roof, roof.overhang)
-  is_at_least_slope(whole_slope(roof, pitch), span_from(roof, 0), rise, eaves)
+  eaves = double_run_from(roof, roof.overhang)
+  is_at_least_slope(whole_slope(roof, pitch), double_run_from(roof, 0), rise, eaves)
 }
 
 // As `cover.is_on_roof`, but for the slope that was measured.
 pub spec fn is_on_measured_roof(roof: Roof, rise: Int, side: Side, point: Point) -> Bool {
-  along = roof.length + 2 * roof.overhang
-  across = roof.width + 2 * roof.overhang
-  walls = span_from(roof, 0)
+  along = roof.building.length + 2 * roof.overhang
+  across = roof.building.width + 2 * roof.overhang
+  walls = double_run_from(roof, 0)
   is_front_or_back = side == :front or side == :back
-  is_at_most_slope(point.y, walls, rise, span_from(roof, roof.overhang)) and match roof.shape {
-    :mono => side == :front and 0 <= point.x <= along
-    :gable => is_front_or_back and 0 <= point.x <= along
-    :hip => {
-      eave = if is_front_or_back { max(along, across) } else { min(along, across) }
-      is_at_most_slope(point.y, walls, rise, 2 * point.x)
-        and is_at_most_slope(point.y, walls, rise, 2 * (eave - point.x))
+  is_at_most_slope(point.y, walls, rise, double_run_from(roof, roof.overhang))
+    and match roof.building.shape {
+      :mono => side == :front and 0 <= point.x <= along
+      :gable => is_front_or_back and 0 <= point.x <= along
+      :hip => {
+        eave = if is_front_or_back { max(along, across) } else { min(along, across) }
+        is_at_most_slope(point.y, walls, rise, 2 * point.x)
+          and is_at_most_slope(point.y, walls, rise, 2 * (eave - point.x))
+      }
     }
-  }
 }
 
 // As `cover.covers_roof`, but for the slope that was measured.
@@ -96,8 +98,8 @@ proof fn on_its_face(roof: Roof, rise: Int, face: Face, point: Point) {
 
   claim if is_on_measured_roof(roof, rise, face.side, point) { is_on(face, point) }
 
-  walls = span_from(roof, 0)
-  eaves = span_from(roof, roof.overhang)
+  walls = double_run_from(roof, 0)
+  eaves = double_run_from(roof, roof.overhang)
   prove face.height == whole_slope(roof, roof.pitch)
   under_face(walls, rise, eaves, face.height, eaves, point.y)
   under_face(walls, rise, eaves, face.height, 2 * point.x, point.y)
@@ -106,21 +108,21 @@ proof fn on_its_face(roof: Roof, rise: Int, face: Face, point: Point) {
 }
 
 // A face that's high enough at the ridge is high enough at any level distance from its eave.
-proof fn under_face(walls: Int, rise: Int, eaves: Int, height: Int, span: Int, up: Int) {
+proof fn under_face(walls: Int, rise: Int, eaves: Int, height: Int, distance: Int, up: Int) {
   require walls > 0, eaves > 0, height >= 0, is_at_least_slope(height, walls, rise, eaves)
 
-  claim if is_at_most_slope(up, walls, rise, span) {
-    up >= 0 and span >= 0 and up * eaves <= span * height
+  claim if is_at_most_slope(up, walls, rise, distance) {
+    up >= 0 and distance >= 0 and up * eaves <= distance * height
   }
 
-  if is_at_most_slope(up, walls, rise, span) {
-    mul_monotonic(4 * walls * walls * up * up, scaled_slope(walls, rise, span), eaves * eaves)
+  if is_at_most_slope(up, walls, rise, distance) {
+    mul_monotonic(4 * walls * walls * up * up, scaled_slope(walls, rise, distance), eaves * eaves)
     mul_monotonic(
       scaled_slope(walls, rise, eaves),
       4 * walls * walls * height * height,
-      span * span,
+      distance * distance,
     )
-    roots_keep_order(2 * walls * up * eaves, 2 * walls * span * height)
+    roots_keep_order(2 * walls * up * eaves, 2 * walls * distance * height)
   }
 }
 
@@ -134,7 +136,8 @@ proof fn roots_keep_order(a: Int, b: Int) {
 // rise of 1,735 mm, each slope is 4,158.7 mm.
 pub proof fn a_measured_house_has_its_ridge() {
   claim {
-    house = Roof { shape: :hip, length: 8000, width: 6000, pitch: 0, overhang: 600 }
+    building = Building { shape: :hip, length: 8000, width: 6000 }
+    house = Roof { building, pitch: 0, overhang: 600 }
     is_on_measured_roof(house, 1735, :front, Point { x: 9200, y: 0 })
       and is_on_measured_roof(house, 1735, :right, Point { x: 3600, y: 4158 })
       and not is_on_measured_roof(house, 1735, :right, Point { x: 3600, y: 4159 })

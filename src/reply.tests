@@ -1,4 +1,4 @@
-import ./roof { Roof }
+import ./roof { Building, Roof }
 import ./stock { Stock }
 
 const house = "length=8000 width=6000 pitch=30 overhang=600"
@@ -248,8 +248,9 @@ test "any roof and stock in range get an answer that fits, even without padding"
 ) {
   set_time_limit(120s)
   verb = each("LIST", "CUTS")
+  Building { shape, length, width } = roof.building
   fields = [
-    "shape={roof.shape.name} length={roof.length} width={roof.width} overhang={roof.overhang}",
+    "shape={shape.name} length={length} width={width} overhang={roof.overhang}",
     "pitch={roof.pitch / 10}.{roof.pitch % 10} profile={stock.profile.name} sheet={stock.width}",
     "rib={stock.rib} sidelap={stock.side_lap} turn={if stock.can_turn { "yes" } else { "no" }}",
     "endlap={stock.end_lap} truck={stock.truck} cap={stock.cap}",

@@ -5,8 +5,8 @@ import ./meaning {
   is_roof_field, is_stock_field, is_well_formed, number,
 }
 import ./pitch { Pitch }
-import ./rise { Rise, is_too_steep, nearest_pitch, span_of, steepened_to_cover }
-import ./roof { Overhang, Roof, Shape, Wall }
+import ./rise { Rise, is_too_steep, nearest_pitch, steepened_to_cover }
+import ./roof { Building, Overhang, Roof, Shape, Wall }
 import ./stock {
   EndLap, Length, LengthStep, Mill, Profile, RibSpacing, SheetWidth, SideLap, Stock, has_a_length,
   max_length,
@@ -200,11 +200,12 @@ fn Fields.roof(edit self) -> Roof {
   width = @required("width", value => Wall.of(try value.to_int()))
   if @unread.has("pitch") and @unread.has("rise") { fail Refusal.pitch_and_rise }
 
-  span = span_of(shape, length, width)
-  measured = @optional("rise", value => read_rise(value, span))
-  pitch = measured.map(rise => nearest_pitch(rise, span)) else @required("pitch", read_pitch)
+  building = Building { shape, length, width }
+  double_run = building.double_run(overhang: 0)
+  measured = @optional("rise", value => read_rise(value, double_run))
+  pitch = measured.map(rise => nearest_pitch(rise, double_run)) else @required("pitch", read_pitch)
   overhang = @required("overhang", value => Overhang.of(try value.to_int()))
-  roof = Roof { shape, length, width, pitch, overhang }
+  roof = Roof { building, pitch, overhang }
   if measured is some(rise) { steepened_to_cover(roof, rise) } else { roof }
 }
 
@@ -265,9 +266,9 @@ fn read_pitch(value: Str) -> Pitch? {
   Pitch.of(try decimal.read(value, 1))
 }
 
-fn read_rise(value: Str, span: Int) -> Rise? {
+fn read_rise(value: Str, double_run: Int) -> Rise? {
   rise = try Rise.of(try value.to_int())
-  if is_too_steep(rise, span) { none } else { rise }
+  if is_too_steep(rise, double_run) { none } else { rise }
 }
 
 table yes_or_no(word: Str) -> Bool? {

@@ -5,7 +5,8 @@ fn read_fields(fields: Str) -> Request {
 }
 
 test "fields may come in any order and any case" {
-  roof = Roof { shape: :hip, length: 8000, width: 6000, pitch: 225, overhang: 600 }
+  building = Building { shape: :hip, length: 8000, width: 6000 }
+  roof = Roof { building, pitch: 225, overhang: 600 }
   expect read_fields(house).roof == roof
   expect read_fields("Overhang=600\tPITCH=22.5\r\nwidth=6000  length=8000 shape=Hip\n").roof == roof
   expect open("List K7")?.id == "K7"

@@ -7,10 +7,10 @@ import ./stock { Stock }
 
 // There's a length for each line where two sides of the roof meet, and none is too short.
 pub spec fn are_ridges_of(roof: Roof, ridges: [Int]) -> Bool {
-  along = roof.length + 2 * roof.overhang
-  across = roof.width + 2 * roof.overhang
+  along = roof.building.length + 2 * roof.overhang
+  across = roof.building.width + 2 * roof.overhang
   span = min(along, across)
-  match roof.shape {
+  match roof.building.shape {
     :mono => ridges.size == 0
     :gable => ridges == [along]
     :hip => ridges.size >= 4

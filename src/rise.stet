@@ -1,30 +1,21 @@
 // Works out a roof's pitch from how far its ridge stands above its walls.
 import ./measured { is_steep_enough }
 import ./pitch { Pitch }
-import ./roof { Roof, Shape }
+import ./roof { Roof }
 
 // One of 1 to 99 was probably meant as meters, feet or centimeters.
 pub type Rise = Int where it == 0 or 100 <= it <= 30_000
 
-// Twice the level distance over which a rise is reached, so that it's a whole number.
-pub fn span_of(shape: Shape, length: Int, width: Int) -> Int {
-  match shape {
-    :mono => 2 * width
-    :gable => width
-    :hip => min(length, width)
-  }
-}
-
 // The tangent of 75 degrees is 2 + √3, so this is exact.
-pub fn is_too_steep(rise: Rise, span: Int) -> Bool {
-  excess = 2 * (rise - span)
-  excess > 0 and excess * excess > 3 * span * span
+pub fn is_too_steep(rise: Rise, double_run: Int) -> Bool {
+  excess = 2 * (rise - double_run)
+  excess > 0 and excess * excess > 3 * double_run * double_run
 }
 
-pub fn nearest_pitch(rise: Rise, span: Int) -> Pitch {
-  require not is_too_steep(rise, span)
+pub fn nearest_pitch(rise: Rise, double_run: Int) -> Pitch {
+  require not is_too_steep(rise, double_run)
 
-  tenths = F64(2 * rise).atan2(F64(span)).to_degrees() * 10.0
+  tenths = F64(2 * rise).atan2(F64(double_run)).to_degrees() * 10.0
   tenths.round().to_int(0, 750) else panic("it's no steeper than 75 degrees")
 }
 
@@ -46,9 +37,8 @@ pub fn steepened_to_cover(roof: Roof, rise: Rise) -> Roof {
 fn reaches_ridge(roof: Roof, rise: Rise) -> Bool {
   claim result == is_steep_enough(roof, roof.pitch, rise)
 
-  added = 2 * roof.overhang
-  walls = i128(span_of(roof.shape, roof.length, roof.width))
-  eaves = i128(span_of(roof.shape, roof.length + added, roof.width + added))
+  walls = i128(roof.building.double_run(overhang: 0))
+  eaves = i128(roof.building.double_run(roof.overhang))
   needed = eaves * eaves * (walls * walls + 4 * rise * rise)
   roof.faces().all(face => walls * walls * 4 * face.height * face.height >= needed)
 }

@@ -1,10 +1,4 @@
-import ./roof { Wall }
-
-test "a rise is reached over a lean-to's width, half a gable's, or half a hip's shorter wall" {
-  expect span_of(:mono, 5000, 4000) == 8000 and span_of(:mono, 4000, 5000) == 10_000
-  expect span_of(:gable, 8000, 6000) == 6000 and span_of(:gable, 6000, 8000) == 8000
-  expect span_of(:hip, 8000, 6000) == 6000 and span_of(:hip, 6000, 8000) == 6000
-}
+import ./roof { Building, Shape, Wall }
 
 // 1,736 mm is 30.056 degrees, and 1,735 mm is 30.042.
 test "a pitch is rounded to the nearest tenth" {
@@ -12,32 +6,30 @@ test "a pitch is rounded to the nearest tenth" {
   expect nearest_pitch(rise, 6000) == pitch
 }
 
-test "over every span, the last rise that's allowed is the last within 75 degrees" {
-  for span in 500..=16_076 {
-    most = (F64(span) / 2.0 * 75.0.to_radians().tan()).to_int() else panic("it's under 30 m")
-    expect not is_too_steep(most, span) and is_too_steep(most + 1, span)
-    expect 749 <= nearest_pitch(most, span)
+test "over every run, the last rise that's allowed is the last within 75 degrees" {
+  for double_run in 500..=16_076 {
+    most = (F64(double_run) / 2.0 * 75.0.to_radians().tan()).to_int() else panic("it's under 30 m")
+    expect not is_too_steep(most, double_run) and is_too_steep(most + 1, double_run)
+    expect 749 <= nearest_pitch(most, double_run)
   }
 
-  for span in 16_077..=200_000 { expect not is_too_steep(30_000, span) }
+  for double_run in 16_077..=200_000 { expect not is_too_steep(30_000, double_run) }
 }
 
 test "a rise lies between those of the pitches half a tenth to either side" (
   rise: Rise,
-  span: Wall,
+  double_run: Wall,
 ) {
-  if is_too_steep(rise, span) { return }
-  degrees = F64(nearest_pitch(rise, span)) / 10.0
+  if is_too_steep(rise, double_run) { return }
+  degrees = F64(nearest_pitch(rise, double_run)) / 10.0
   expect (degrees - 0.05).to_radians().tan()
-    < F64(2 * rise) / F64(span)
+    < F64(2 * rise) / F64(double_run)
     < (degrees + 0.05).to_radians().tan()
 }
 
-const house = Roof { shape: :gable, length: 8000, width: 6000, pitch: 0, overhang: 600 }
-
 fn with_rise(roof: Roof, rise: Rise) -> Roof {
-  span = span_of(roof.shape, roof.length, roof.width)
-  steepened_to_cover(Roof { ..roof, pitch: nearest_pitch(rise, span) }, rise)
+  double_run = roof.building.double_run(overhang: 0)
+  steepened_to_cover(Roof { ..roof, pitch: nearest_pitch(rise, double_run) }, rise)
 }
 
 test "a pitch that was rounded down is kept only if its slope reaches the ridge" {
@@ -48,20 +40,23 @@ test "a pitch that was rounded down is kept only if its slope reaches the ridge"
     (11_157, 750),  // 74.9497 degrees takes 13,864 mm, and 74.9 gives 13,820.
   )
 
-  expect with_rise(Roof { ..house, shape: each(Shape.gable, Shape.hip) }, rise).pitch == pitch
+  building = Building { shape: each(Shape.gable, Shape.hip), length: 8000, width: 6000 }
+  expect with_rise(Roof { building, pitch: 0, overhang: 600 }, rise).pitch == pitch
 }
 
 // A run of 1,200 mm and a rise of 500 make 22.62 degrees, and a slope of exactly 1,300 mm.
 test "a slope that ends exactly at the ridge reaches it" {
-  shed = Roof { shape: :mono, length: 500, width: 1200, pitch: 0, overhang: 0 }
+  building = Building { shape: :mono, length: 500, width: 1200 }
+  shed = Roof { building, pitch: 0, overhang: 0 }
   expect with_rise(shed, 500).pitch == 226
 }
 
 fn falls_short(roof: Roof, rise: Rise) -> Bool {
-  (run, overhang) = match roof.shape {
-    :mono => (F64(roof.width), F64(2 * roof.overhang))
-    :gable => (F64(roof.width) / 2.0, F64(roof.overhang))
-    :hip => (F64(min(roof.length, roof.width)) / 2.0, F64(roof.overhang))
+  Building { shape, length, width } = roof.building
+  (run, overhang) = match shape {
+    :mono => (F64(width), F64(2 * roof.overhang))
+    :gable => (F64(width) / 2.0, F64(roof.overhang))
+    :hip => (F64(min(length, width)) / 2.0, F64(roof.overhang))
   }
 
   slope = F64(rise).hypot(run) * (run + overhang) / run
@@ -70,11 +65,12 @@ fn falls_short(roof: Roof, rise: Rise) -> Bool {
 
 test "every rise is covered, and only one that would fall short leaves the nearest pitch" {
   (length, width) = each((500, 500), (8000, 6001), (4999, 9000), (100_000, 100_000))
-  roof = Roof { shape: each(Shape.all), length, width, pitch: 0, overhang: each(0, 600, 3000) }
-  span = span_of(roof.shape, length, width)
+  building = Building { shape: each(Shape.all), length, width }
+  roof = Roof { building, pitch: 0, overhang: each(0, 600, 3000) }
+  double_run = building.double_run(overhang: 0)
   for rise in 100..=30_000 {
-    if is_too_steep(rise, span) { break }
-    nearest = Roof { ..roof, pitch: nearest_pitch(rise, span) }
+    if is_too_steep(rise, double_run) { break }
+    nearest = Roof { ..roof, pitch: nearest_pitch(rise, double_run) }
     raised = with_rise(roof, rise)
     expect not falls_short(raised, rise)
     expect raised.pitch == nearest.pitch + if falls_short(nearest, rise) { 1 } else { 0 }

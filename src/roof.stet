@@ -10,8 +10,10 @@ pub type Wall = Int where 500 <= it <= 100_000
 pub type Overhang = Int where it == 0 or 100 <= it <= 3_000
 
 // The front and back walls are `length` long, except that a hip roof's front is its longer side.
+pub data Building { shape: Shape, length: Wall, width: Wall }
+
 // The overhang is measured level.
-pub data Roof { shape: Shape, length: Wall, width: Wall, pitch: Pitch, overhang: Overhang }
+pub data Roof { building: Building, pitch: Pitch, overhang: Overhang }
 
 pub type Side = front | back | left | right
 
@@ -22,6 +24,23 @@ pub type Extent = Int where 1 <= it <= 500_000
 // `inset` in from the eave's corner, so it's a rectangle, a trapezoid or a triangle.
 pub data Face { side: Side, width: Extent, height: Extent, inset: Int }
   where 0 <= inset <= width / 2
+
+// A slope's run is the level distance that it crosses. It may end in half a millimeter, so it's
+// doubled. With no overhang, it's the run over the walls alone.
+pub fn Building.double_run(self, overhang: Overhang) -> Int {
+  match @shape {
+    :mono => 2 * (@width + 2 * overhang)  // Its one slope overhangs two walls.
+    :gable => @width + 2 * overhang
+    :hip => min(@length, @width) + 2 * overhang
+  }
+}
+
+// The distance up a slope that crosses this run, rounded up.
+pub fn slope_length(double_run: Int, pitch: Pitch) -> Extent {
+  claim 2 * (result - 1) * level < double_run * slope_factor(pitch) <= 2 * result * level
+
+  (double_run * slope_factor(pitch)).ceil_div(2 * level)
+}
 
 // Every rounding here makes a face larger, so what covers it also covers the real one.
 pub fn Roof.faces(self) -> List<Face> {
@@ -35,18 +54,17 @@ pub fn Roof.faces(self) -> List<Face> {
   }
 
   (along, across) = @eaves()
-  match @shape {
-    :mono => [Face { side: :front, width: along, height: @slope_over_half(2 * across), inset: 0 }]
+  double_run = @building.double_run(@overhang)
+  height = slope_length(double_run, @pitch)
+  match @building.shape {
+    :mono => [Face { side: :front, width: along, height, inset: 0 }]
     :gable => {
-      height = @slope_over_half(across)
       front = Face { side: :front, width: along, height, inset: 0 }
       [front, Face { ..front, side: :back }]
     }
     :hip => {
-      span = min(along, across)
-      height = @slope_over_half(span)
-      front = Face { side: :front, width: max(along, across), height, inset: span / 2 }
-      left = Face { ..front, side: :left, width: span }
+      front = Face { side: :front, width: max(along, across), height, inset: double_run / 2 }
+      left = Face { ..front, side: :left, width: double_run }
       faces: List<Face> = [
         front,
         Face { ..front, side: :back },
@@ -70,14 +88,14 @@ pub fn Roof.ridges(self) -> List<Int> {
   claim are_ridges_of(self, result)
 
   (along, across) = @eaves()
-  match @shape {
+  match @building.shape {
     :mono => []
     :gable => [along]
     :hip => {
-      span = min(along, across)
-      height = @slope_over_half(span)
-      hip = hip_length(span, height)
-      proof hip_is_long_enough(hip, span, height, slope_factor(@pitch))
+      double_run = @building.double_run(@overhang)
+      height = slope_length(double_run, @pitch)
+      hip = hip_length(double_run, height)
+      proof hip_is_long_enough(hip, double_run, height, slope_factor(@pitch))
       var ridges = List<Int>.filled(4, hip)
       if along != across { ridges.push((along - across).abs()) }
       ridges
@@ -86,13 +104,8 @@ pub fn Roof.ridges(self) -> List<Int> {
 }
 
 // The size of the roof as it's seen from above.
-fn Roof.eaves(self) -> (Int, Int) { (@length + 2 * @overhang, @width + 2 * @overhang) }
-
-// The distance up the slope that crosses half of `span` on the level, rounded up.
-fn Roof.slope_over_half(self, span: Int) -> Extent {
-  claim 2 * (result - 1) * level < span * slope_factor(@pitch) <= 2 * result * level
-
-  (span * slope_factor(@pitch)).ceil_div(2 * level)
+fn Roof.eaves(self) -> (Int, Int) {
+  (@building.length + 2 * @overhang, @building.width + 2 * @overhang)
 }
 
 // The sloping side of a triangular face, rounded up.
@@ -117,13 +130,13 @@ proof fn under_hip(face: Face, factor: Int, from_corner: Int, up: Int) {
 }
 
 // A face is at least as high as the roof's slope, so its side is at least as long as the hip.
-proof fn hip_is_long_enough(hip: Int, span: Int, height: Int, factor: Int) {
-  require hip >= 0, 4 * hip * hip >= span * span + 4 * height * height
-  require 0 <= span * factor <= 2 * height * level
+proof fn hip_is_long_enough(hip: Int, width: Int, height: Int, factor: Int) {
+  require hip >= 0, 4 * hip * hip >= width * width + 4 * height * height
+  require 0 <= width * factor <= 2 * height * level
 
-  claim reaches_up_hip(hip, span, factor)
+  claim reaches_up_hip(hip, width, factor)
 
   // Square both sides of the slope's bound, a factor at a time.
-  mul_monotonic(span * factor, 2 * height * level, span * factor)
-  mul_monotonic(span * factor, 2 * height * level, 2 * height * level)  // the second factor
+  mul_monotonic(width * factor, 2 * height * level, width * factor)
+  mul_monotonic(width * factor, 2 * height * level, 2 * height * level)  // the second factor
 }

@@ -1,12 +1,26 @@
-const house = Roof { shape: :gable, length: 8000, width: 6000, pitch: 300, overhang: 600 }
+fn house(shape: Shape, length: Wall = 8000, width: Wall = 6000) -> Roof {
+  Roof { building: Building { shape, length, width }, pitch: 300, overhang: 600 }
+}
+
+test "a slope crosses a lean-to's width, half a gable's, or half a hip's shorter wall" {
+  (shape, length, width, run) = each(
+    (Shape.mono, 5000, 4000, 4000),
+    (Shape.mono, 4000, 5000, 5000),
+    (Shape.gable, 8000, 6000, 3000),
+    (Shape.gable, 6000, 8000, 4000),
+    (Shape.hip, 8000, 6000, 3000),
+    (Shape.hip, 6000, 8000, 3000),
+  )
+
+  expect Building { shape, length, width }.double_run(overhang: 0) == 2 * run
+}
 
 test "a lean-to is one rectangle that slopes across the width" {
-  expect Roof { ..house, shape: :mono }.faces()
-    == [Face { side: :front, width: 9200, height: 8314, inset: 0 }]
+  expect house(:mono).faces() == [Face { side: :front, width: 9200, height: 8314, inset: 0 }]
 }
 
 test "a gable is two rectangles" {
-  expect house.faces() == [
+  expect house(:gable).faces() == [
     Face { side: :front, width: 9200, height: 4157, inset: 0 },
     Face { side: :back, width: 9200, height: 4157, inset: 0 },
   ]
@@ -19,20 +33,20 @@ test "a hip roof is two trapezoids and two triangles, whichever wall is called i
     Face { side: :left, width: 7200, height: 4157, inset: 3600 },
     Face { side: :right, width: 7200, height: 4157, inset: 3600 },
   ]
-  expect Roof { ..house, shape: :hip }.faces() == faces
-  expect Roof { ..house, shape: :hip, length: 6000, width: 8000 }.faces() == faces
+  expect house(:hip).faces() == faces
+  expect house(:hip, length: 6000, width: 8000).faces() == faces
 }
 
 test "the faces' shadows add up to the plan of the eaves, and a little more" (roof: Roof) {
-  along = roof.length + 2 * roof.overhang
-  across = roof.width + 2 * roof.overhang
+  along = roof.building.length + 2 * roof.overhang
+  across = roof.building.width + 2 * roof.overhang
   shadow = F64(roof.faces().sum(face => face.area())) * (F64(roof.pitch) / 10.0).to_radians().cos()
   expect F64(along * across) - 0.001 <= shadow <= F64((along + 2) * (across + 2))
 }
 
 test "a roof has a ridge wherever two faces meet" {
-  expect Roof { ..house, shape: :mono }.ridges().is_empty()
-  expect house.ridges() == [9200]
-  expect Roof { ..house, shape: :hip }.ridges() == [5500, 5500, 5500, 5500, 2000]
-  expect Roof { ..house, shape: :hip, length: 6000 }.ridges() == [5500, 5500, 5500, 5500]
+  expect house(:mono).ridges().is_empty()
+  expect house(:gable).ridges() == [9200]
+  expect house(:hip).ridges() == [5500, 5500, 5500, 5500, 2000]
+  expect house(:hip, length: 6000).ridges() == [5500, 5500, 5500, 5500]
 }
