@@ -51,12 +51,14 @@ pub spec fn is_pitch(value: [u8], tenths: Int) -> Bool {
 
 // It's the nearest pitch, unless that one's sheets would stop short of the ridge.
 pub spec fn is_pitch_for_rise(roof: Roof, rise: Int) -> Bool {
+  opaque
+
   (rise == 0 or 100 <= rise <= 30_000)
-    and is_steep_enough(roof, roof.pitch, rise)
+    and is_steep_enough(roof, rise)
     and not is_too_steep(rise, double_run_from(roof, 0))
     and {
-      nearest = nearest_pitch(rise, double_run_from(roof, 0))
-      roof.pitch == nearest + if is_steep_enough(roof, nearest, rise) { 0 } else { 1 }
+      nearest = Roof { ..roof, pitch: nearest_pitch(rise, double_run_from(roof, 0)) }
+      roof.pitch == nearest.pitch + if is_steep_enough(nearest, rise) { 0 } else { 1 }
     }
 }
 

@@ -2,7 +2,7 @@
 // triangle that was measured, so the roof that has to be covered doesn't depend on any pitch.
 import ./cover { Point, are_near, covers, is_on, is_under }
 import ./layout { Piece }
-import ./pitch { Pitch, level, slope_factor }
+import ./pitch { level, slope_factor }
 import ./roof { Building, Face, Roof, Side }
 import ./stock { Stock }
 
@@ -33,17 +33,17 @@ spec fn is_at_least_slope(up: Int, walls: Int, rise: Int, distance: Int) -> Bool
   4 * walls * walls * up * up >= scaled_slope(walls, rise, distance)
 }
 
-// From eave to ridge at that pitch, rounded up to a whole millimeter.
-spec fn whole_slope(roof: Roof, pitch: Pitch) -> Int {
-  (double_run_from(roof, roof.overhang) * slope_factor(pitch)).ceil_div(2 * level)
+// From eave to ridge at the roof's pitch, rounded up to a whole millimeter.
+spec fn whole_slope(roof: Roof) -> Int {
+  (double_run_from(roof, roof.overhang) * slope_factor(roof.pitch)).ceil_div(2 * level)
 }
 
-// Sheets for that pitch reach the ridge that was measured.
-pub spec fn is_steep_enough(roof: Roof, pitch: Pitch, rise: Int) -> Bool {
+// Sheets for the roof's pitch reach the ridge that was measured.
+pub spec fn is_steep_enough(roof: Roof, rise: Int) -> Bool {
   opaque
 
   eaves = double_run_from(roof, roof.overhang)
-  is_at_least_slope(whole_slope(roof, pitch), double_run_from(roof, 0), rise, eaves)
+  is_at_least_slope(whole_slope(roof), double_run_from(roof, 0), rise, eaves)
 }
 
 // As `cover.is_on_roof`, but for the slope that was measured.
@@ -81,7 +81,7 @@ pub spec fn covers_measured_roof(pieces: [Piece], roof: Roof, rise: Int, stock: 
 
 // What covers the faces covers the measured roof, if their pitch is steep enough.
 pub proof fn faces_stand_for_measured_roof(pieces: [Piece], roof: Roof, rise: Int, stock: Stock) {
-  require is_steep_enough(roof, roof.pitch, rise)
+  require is_steep_enough(roof, rise)
   require every face in roof.faces() { covers(pieces, face, stock) }
 
   claim covers_measured_roof(pieces, roof, rise, stock)
@@ -94,13 +94,13 @@ pub proof fn faces_stand_for_measured_roof(pieces: [Piece], roof: Roof, rise: In
 }
 
 proof fn on_its_face(roof: Roof, rise: Int, face: Face, point: Point) {
-  require is_steep_enough(roof, roof.pitch, rise), roof.faces().has(face)
+  require is_steep_enough(roof, rise), roof.faces().has(face)
 
   claim if is_on_measured_roof(roof, rise, face.side, point) { is_on(face, point) }
 
   walls = double_run_from(roof, 0)
   eaves = double_run_from(roof, roof.overhang)
-  prove face.height == whole_slope(roof, roof.pitch)
+  prove face.height == whole_slope(roof)
   under_face(walls, rise, eaves, face.height, eaves, point.y)
   under_face(walls, rise, eaves, face.height, 2 * point.x, point.y)
   under_face(walls, rise, eaves, face.height, 2 * (face.width - point.x), point.y)

@@ -5,7 +5,7 @@ import ./meaning {
   is_roof_field, is_stock_field, is_well_formed, number,
 }
 import ./pitch { Pitch }
-import ./rise { Rise, is_too_steep, nearest_pitch, steepened_to_cover }
+import ./rise { Rise, is_too_steep, roof_with_rise }
 import ./roof { Building, Overhang, Roof, Shape, Wall }
 import ./stock {
   EndLap, Length, LengthStep, Mill, Profile, RibSpacing, SheetWidth, SideLap, Stock, has_a_length,
@@ -195,18 +195,27 @@ fn Fields.roof(edit self) -> Roof {
     is_roof_field(name) or @unread.get(name) == (old @unread).get(name)
   }
 
-  shape = @required("shape", value => Shape.from_name(value))
-  length = @required("length", value => Wall.of(try value.to_int()))
-  width = @required("width", value => Wall.of(try value.to_int()))
-  if @unread.has("pitch") and @unread.has("rise") { fail Refusal.pitch_and_rise }
+  building = Building {
+    shape: @required("shape", value => Shape.from_name(value)),
+    length: @required("length", value => Wall.of(try value.to_int())),
+    width: @required("width", value => Wall.of(try value.to_int())),
+  }
 
-  building = Building { shape, length, width }
-  double_run = building.double_run(overhang: 0)
-  measured = @optional("rise", value => read_rise(value, double_run))
-  pitch = measured.map(rise => nearest_pitch(rise, double_run)) else @required("pitch", read_pitch)
+  slope = @slope(building)
   overhang = @required("overhang", value => Overhang.of(try value.to_int()))
-  roof = Roof { building, pitch, overhang }
-  if measured is some(rise) { steepened_to_cover(roof, rise) } else { roof }
+  match slope {
+    :pitch(pitch) => Roof { building, pitch, overhang }
+    :rise(rise) => roof_with_rise(building, rise, overhang)
+  }
+}
+
+// The two ways in which a request can say how steep its roof is.
+type Slope = pitch(Pitch) | rise(Rise)
+
+fn Fields.slope(edit self, building: Building) -> Slope {
+  if @unread.has("pitch") and @unread.has("rise") { fail Refusal.pitch_and_rise }
+  if @optional("rise", value => read_rise(value, building)) is some(rise) { return :rise(rise) }
+  :pitch(@required("pitch", read_pitch))
 }
 
 fn Fields.stock(edit self) -> Stock {
@@ -266,9 +275,9 @@ fn read_pitch(value: Str) -> Pitch? {
   Pitch.of(try decimal.read(value, 1))
 }
 
-fn read_rise(value: Str, double_run: Int) -> Rise? {
+fn read_rise(value: Str, building: Building) -> Rise? {
   rise = try Rise.of(try value.to_int())
-  if is_too_steep(rise, double_run) { none } else { rise }
+  if is_too_steep(rise, building.double_run(overhang: 0)) { none } else { rise }
 }
 
 table yes_or_no(word: Str) -> Bool? {

@@ -1,7 +1,8 @@
 // Works out a roof's pitch from how far its ridge stands above its walls.
+import ./meaning { is_pitch_for_rise }
 import ./measured { is_steep_enough }
 import ./pitch { Pitch }
-import ./roof { Roof }
+import ./roof { Building, Overhang, Roof, slope_length }
 
 // One of 1 to 99 was probably meant as meters, feet or centimeters.
 pub type Rise = Int where it == 0 or 100 <= it <= 30_000
@@ -19,26 +20,29 @@ pub fn nearest_pitch(rise: Rise, double_run: Int) -> Pitch {
   tenths.round().to_int(0, 750) else panic("it's no steeper than 75 degrees")
 }
 
-// A pitch that was rounded down may leave the sheets short of the ridge that was measured. Then it
-// takes the next tenth, which is steeper than the real roof.
-pub fn steepened_to_cover(roof: Roof, rise: Rise) -> Roof {
-  claim is_steep_enough(result, result.pitch, rise)
-  claim result == Roof { ..roof, pitch: result.pitch }
-  claim result.pitch == roof.pitch + if is_steep_enough(roof, roof.pitch, rise) { 0 } else { 1 }
+// The nearest pitch may leave the sheets short of the ridge that was measured. Then the roof gets
+// the next tenth, which is steeper than the real one.
+pub fn roof_with_rise(building: Building, rise: Rise, overhang: Overhang) -> Roof {
+  require not is_too_steep(rise, building.double_run(overhang: 0))
 
-  if reaches_ridge(roof, rise) { return roof }
-  steeper = Roof { ..roof, pitch: roof.pitch + 1 }
-  if not reaches_ridge(steeper, rise) { panic("the nearest pitch is within a tenth") }
-  steeper
+  claim result.building == building and result.overhang == overhang
+  claim is_pitch_for_rise(result, rise)
+
+  nearest = nearest_pitch(rise, building.double_run(overhang: 0))
+  for pitch in nearest..=nearest + 1 {
+    if reaches_ridge(pitch, building, rise, overhang) { return Roof { building, pitch, overhang } }
+  }
+
+  panic("the nearest pitch is within a tenth")
 }
 
 // The measured slope is the hypotenuse over the walls, carried on out to the eaves. Both sides are
 // squared, so nothing is rounded.
-fn reaches_ridge(roof: Roof, rise: Rise) -> Bool {
-  claim result == is_steep_enough(roof, roof.pitch, rise)
+fn reaches_ridge(pitch: Pitch, building: Building, rise: Rise, overhang: Overhang) -> Bool {
+  claim result == is_steep_enough(Roof { building, pitch, overhang }, rise)
 
-  walls = i128(roof.building.double_run(overhang: 0))
-  eaves = i128(roof.building.double_run(roof.overhang))
-  needed = eaves * eaves * (walls * walls + 4 * rise * rise)
-  roof.faces().all(face => walls * walls * 4 * face.height * face.height >= needed)
+  walls = i128(building.double_run(overhang: 0))
+  eaves = building.double_run(overhang)
+  slope = i128(slope_length(eaves, pitch))
+  4 * walls * walls * slope * slope >= i128(eaves * eaves) * (walls * walls + 4 * rise * rise)
 }

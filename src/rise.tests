@@ -1,4 +1,4 @@
-import ./roof { Building, Shape, Wall }
+import ./roof { Shape, Wall }
 
 // 1,736 mm is 30.056 degrees, and 1,735 mm is 30.042.
 test "a pitch is rounded to the nearest tenth" {
@@ -27,11 +27,6 @@ test "a rise lies between those of the pitches half a tenth to either side" (
     < (degrees + 0.05).to_radians().tan()
 }
 
-fn with_rise(roof: Roof, rise: Rise) -> Roof {
-  double_run = roof.building.double_run(overhang: 0)
-  steepened_to_cover(Roof { ..roof, pitch: nearest_pitch(rise, double_run) }, rise)
-}
-
 test "a pitch that was rounded down is kept only if its slope reaches the ridge" {
   (rise, pitch) = each(
     (100, 19),      // 1.909 degrees takes 3,601.999 mm, and 1.9 gives 3,602.
@@ -41,14 +36,13 @@ test "a pitch that was rounded down is kept only if its slope reaches the ridge"
   )
 
   building = Building { shape: each(Shape.gable, Shape.hip), length: 8000, width: 6000 }
-  expect with_rise(Roof { building, pitch: 0, overhang: 600 }, rise).pitch == pitch
+  expect roof_with_rise(building, rise, overhang: 600).pitch == pitch
 }
 
 // A run of 1,200 mm and a rise of 500 make 22.62 degrees, and a slope of exactly 1,300 mm.
 test "a slope that ends exactly at the ridge reaches it" {
-  building = Building { shape: :mono, length: 500, width: 1200 }
-  shed = Roof { building, pitch: 0, overhang: 0 }
-  expect with_rise(shed, 500).pitch == 226
+  shed = Building { shape: :mono, length: 500, width: 1200 }
+  expect roof_with_rise(shed, rise: 500, overhang: 0).pitch == 226
 }
 
 fn falls_short(roof: Roof, rise: Rise) -> Bool {
@@ -66,13 +60,13 @@ fn falls_short(roof: Roof, rise: Rise) -> Bool {
 test "every rise is covered, and only one that would fall short leaves the nearest pitch" {
   (length, width) = each((500, 500), (8000, 6001), (4999, 9000), (100_000, 100_000))
   building = Building { shape: each(Shape.all), length, width }
-  roof = Roof { building, pitch: 0, overhang: each(0, 600, 3000) }
+  overhang = each(0, 600, 3000)
   double_run = building.double_run(overhang: 0)
   for rise in 100..=30_000 {
     if is_too_steep(rise, double_run) { break }
-    nearest = Roof { ..roof, pitch: nearest_pitch(rise, double_run) }
-    raised = with_rise(roof, rise)
-    expect not falls_short(raised, rise)
-    expect raised.pitch == nearest.pitch + if falls_short(nearest, rise) { 1 } else { 0 }
+    nearest = Roof { building, pitch: nearest_pitch(rise, double_run), overhang }
+    roof = roof_with_rise(building, rise, overhang)
+    expect not falls_short(roof, rise)
+    expect roof.pitch == nearest.pitch + if falls_short(nearest, rise) { 1 } else { 0 }
   }
 }
