@@ -9,6 +9,7 @@ import ./plan { Plan }
 import ./protocol {
   is_answer, is_list, is_order_for, is_refusal, room_that_is_enough, spelled_list, spelled_lot,
 }
+import ./refusal { Refusal }
 import ./request { Envelope }
 
 // This crosses a mobile network without being split into fragments.
@@ -52,7 +53,7 @@ pub fn answer(datagram: [u8]) -> Text? uses nothing {
   envelope = try request.open(datagram)
   room = min(max_reply_size, max_amplification * datagram.size)
   text = respond(envelope, room)
-  fitted = if text.size <= room { text } else { refusal_text(envelope.id, "pad") }
+  fitted = if text.size <= room { text } else { Refusal.pad.reply(envelope.id) }
   if fitted.size > room { panic("a verb and an id leave room to ask for padding") }
   fitted
 }
@@ -93,8 +94,6 @@ pub proof fn a_rise_is_covered(envelope: Envelope) {
   }
 }
 
-fn refusal_text(id: Str, reason: Str) -> Text { "ERR {id} {reason}\n" }
-
 fn respond(envelope: Envelope, room: Int) -> Text {
   // A request that can be read is answered from the plan for its own roof and stock. That doesn't
   // depend on the verb or the room, so a LIST and every page of CUTS are about the same sheets.
@@ -112,17 +111,15 @@ fn respond(envelope: Envelope, room: Int) -> Text {
   }
 
   id = envelope.id
-  asked = envelope.read() catch refusal { return refusal_text(id, refusal.words()) }
-  roof_plan = Plan.new(asked.roof, asked.stock) catch _ {
-    return refusal_text(id, "too-many-sheets")
-  }
+  asked = envelope.read() catch refusal { return refusal.reply(id) }
+  roof_plan = Plan.new(asked.roof, asked.stock) catch _ { return Refusal.too_many_sheets.reply(id) }
 
   match asked.question {
     :list(shows_pitch) =>
       list_text(id, roof_plan, shows_pitch, lots_that_fit(id, roof_plan, shows_pitch, room))
     :cuts(first) if 1 <= first <= roof_plan.sheets.size =>
       cuts.page(id, roof_plan.sheets, roof_plan.stock, first, room)
-    :cuts(_) => refusal_text(id, request.Refusal.invalid("from").words())
+    :cuts(_) => Refusal.invalid("from").reply(id)
   }
 }
 

@@ -5,6 +5,7 @@ import ./meaning {
   is_roof_field, is_stock_field, is_well_formed, number,
 }
 import ./pitch { Pitch }
+import ./refusal { Refusal }
 import ./rise { Rise, is_too_steep, roof_with_rise }
 import ./roof { Building, Overhang, Roof, Shape, Wall }
 import ./stock {
@@ -22,30 +23,6 @@ pub data Envelope { verb: Verb, id: Text, fields: List<Text> }
 pub type Question = list(shows_pitch: Bool) | cuts(first_sheet: Int)
 
 pub data Request { question: Question, roof: Roof, stock: Stock }
-
-// A Text is the name of the field that's at fault.
-pub type Refusal =
-  | missing(Text)
-  | invalid(Text)
-  | repeated(Text)
-  | unknown(Text)
-  | malformed
-  | pitch_and_rise
-  | no_cover
-  | no_length
-
-pub fn Refusal.words(self) -> Text {
-  match self {
-    :missing(name) => "missing {name}"
-    :invalid(name) => "invalid {name}"
-    :repeated(name) => "repeated {name}"
-    :unknown(name) => "unknown {name}"
-    :malformed => "malformed"
-    :pitch_and_rise => "pitch-and-rise"
-    :no_cover => "no-cover"
-    :no_length => "no-length"
-  }
-}
 
 // Returns none for what isn't a request. That includes every reply, so two servers can't be set to
 // answering each other.
