@@ -10,6 +10,7 @@ import semaphore { Semaphore }
 import serving
 import tasks
 import ./reply
+import ./workload
 
 claim never uses Udp.reply except [handle_datagram]
 
@@ -62,7 +63,7 @@ fn answer_in_turn(bytes: [u8]) -> Text? {
   claim if result is some(text) { reply.answer(bytes) == text }
   claim result == reply.answer(bytes) or has_missed_turn()
 
-  match reply.workload(bytes) {
+  match workload.of(bytes) {
     :small => reply.answer(bytes)
     :medium => answer_from_line(MediumLine, MediumTurn, bytes)
     :large => answer_from_line(LargeLine, LargeTurn, bytes)
@@ -96,7 +97,7 @@ fn handle_datagram(socket: net.Socket, datagram: Datagram) {
   }
 
   // Only a roof that has to take its turn can go unanswered.
-  claim if reply.answer(datagram.bytes) is not none and reply.workload(datagram.bytes) == :small {
+  claim if reply.answer(datagram.bytes) is not none and workload.of(datagram.bytes) == :small {
     Udp.reply called
   }
 

@@ -37,8 +37,8 @@ test "dealers who ask at once each get their own answer" {
 test "medium and large roofs that arrive at once take turns, and all are answered" {
   with_server(() => {
     requests = List.filled_by(6, i => "LIST d{i} {if i % 2 == 0 { school } else { store }}")
-    expect reply.workload(requests[0]) == :medium and reply.workload(requests[1]) == :large
-    expect reply.workload("LIST a {gable}") == :small
+    expect workload.of(requests[0]) == :medium and workload.of(requests[1]) == :large
+    expect workload.of("LIST a {gable}") == :small
 
     replies = simulate(only: [], () => tasks.map_index(6, i => send("dealer-{i}", requests[i])))
     for i, request in requests { expect replies[i] == reply.answer(request) }

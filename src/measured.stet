@@ -1,8 +1,12 @@
-// What it means to cover a roof that's given by its rise. Only claims use this. It goes by the
-// triangle that was measured, so the roof that has to be covered doesn't depend on any pitch.
+// What it means to cover a roof that's given by its rise, and the proof that every such roof is
+// covered. Only claims use this. Its definitions go by the triangle that was measured, so the roof
+// that has to be covered doesn't depend on any pitch.
 import ./cover { Point, are_near, covers, is_on, is_under }
 import ./layout { Piece }
+import ./meaning { number }
 import ./pitch { level, slope_factor }
+import ./plan { Plan }
+import ./request { Envelope }
 import ./roof { Building, Face, Roof, Side }
 import ./stock { Stock }
 
@@ -76,6 +80,21 @@ pub spec fn covers_measured_roof(pieces: [Piece], roof: Roof, rise: Int, stock: 
         piece.side == side and is_under(piece, stock, a) and is_under(piece, stock, b)
       }
     }
+  }
+}
+
+// Rounding a rise to a pitch never leaves part of the real roof bare.
+pub proof fn a_rise_is_covered(envelope: Envelope) {
+  claim if envelope.read() returns asked
+      and number(envelope.fields, "rise", none) is some(rise)
+      and Plan.new(asked.roof, asked.stock) returns roof_plan {
+    covers_measured_roof(roof_plan.pieces, asked.roof, rise, asked.stock)
+  }
+
+  if envelope.read() returns asked
+      and number(envelope.fields, "rise", none) is some(rise)
+      and Plan.new(asked.roof, asked.stock) returns roof_plan {
+    faces_stand_for_measured_roof(roof_plan.pieces, asked.roof, rise, asked.stock)
   }
 }
 

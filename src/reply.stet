@@ -1,18 +1,12 @@
 // Works out the reply to a datagram, from that datagram alone.
 import ./cuts
 import ./list
-import ./meaning { could_be_millimeters, has_mistyped_name, number }
-import ./measured { covers_measured_roof }
+import ./meaning { could_be_millimeters, has_mistyped_name }
 import ./plan { Plan }
 import ./protocol { is_answer, is_refusal, room_that_is_enough }
 import ./refusal { Refusal }
 import ./request { Envelope }
-
-// This crosses a mobile network without being split into fragments.
-const max_reply_size = 1200
-
-// The sender's address may be forged, so a reply mustn't be much larger than its request.
-const max_amplification = 3
+import ./size_limit
 
 // Returns none if the datagram should get no reply. It uses no port, so a request that's sent again
 // gets the same answer.
@@ -45,47 +39,11 @@ pub fn answer(datagram: [u8]) -> Text? uses nothing {
   }
 
   envelope = try request.open(datagram)
-  room = min(max_reply_size, max_amplification * datagram.size)
+  room = size_limit.room_for_reply(datagram)
   text = respond(envelope, room)
   fitted = if text.size <= room { text } else { Refusal.pad.reply(envelope.id) }
   if fitted.size > room { panic("a verb and an id leave room to ask for padding") }
   fitted
-}
-
-pub type Workload = small | medium | large
-
-// How much work a datagram's answer may take. A small one takes about a tenth of a millisecond.
-pub fn workload(datagram: [u8]) -> Workload {
-  claim if result != :small {
-    request.open(datagram) is some(envelope)
-      and envelope.read() returns asked
-      and plan.places(asked.roof, asked.stock) > 200
-  }
-
-  envelope = request.open(datagram) else return :small
-  asked = envelope.read() catch _ { return :small }
-  workload_of(plan.places(asked.roof, asked.stock))
-}
-
-table workload_of(places: Int) -> Workload {
-  ..=200   => :small
-  ..=1_000 => :medium
-  else     => :large
-}
-
-// Rounding a rise to a pitch never leaves part of the real roof bare.
-pub proof fn a_rise_is_covered(envelope: Envelope) {
-  claim if envelope.read() returns asked
-      and number(envelope.fields, "rise", none) is some(rise)
-      and Plan.new(asked.roof, asked.stock) returns roof_plan {
-    covers_measured_roof(roof_plan.pieces, asked.roof, rise, asked.stock)
-  }
-
-  if envelope.read() returns asked
-      and number(envelope.fields, "rise", none) is some(rise)
-      and Plan.new(asked.roof, asked.stock) returns roof_plan {
-    measured.faces_stand_for_measured_roof(roof_plan.pieces, asked.roof, rise, asked.stock)
-  }
 }
 
 fn respond(envelope: Envelope, room: Int) -> Text {

@@ -1,5 +1,6 @@
 import ./roof { Building, Roof }
 import ./stock { Stock }
+import ./workload
 
 const house = "length=8000 width=6000 pitch=30 overhang=600"
 
@@ -278,19 +279,6 @@ test "any bytes after a verb and an id get a reply that names the id" (rest: Lis
   expect text.starts_with("ERR a ") or text.starts_with("OK a\n")
 }
 
-test "a roof is small up to 200 places, and medium up to 1,000" {
-  (places, expected) = each(
-    (200, Workload.small),
-    (201, Workload.medium),
-    (1000, Workload.medium),
-    (1001, Workload.large),
-  )
-
-  // It has one course, and a column every 10 mm.
-  lean_to = "shape=mono length={290 + 10 * places} width=500 pitch=0 overhang=0"
-  expect workload("LIST a {lean_to} sheet=300 rib=1 sidelap=290") == expected
-}
-
 const shop = "shortest=2000 step=500 longest=3000"
 
 fn padded(text: Str) -> Text { text.pad_end(400) }
@@ -427,7 +415,7 @@ test "places are counted with the longest sold length" {
   expect ask(padded("{large} {mill}")) == "ERR a too-many-sheets\n"
 
   barn = "LIST a shape=gable length=20000 width=6000 pitch=30 overhang=600"
-  expect workload(barn) == :small and workload("{barn} {mill}") == :medium
+  expect workload.of(barn) == :small and workload.of("{barn} {mill}") == :medium
 }
 
 test "a line of four pairs may need padding, and 400 bytes is enough" {
