@@ -3,8 +3,9 @@
 import ./cutting { Part }
 import ./layout { Piece }
 import ./packing { Sheet, is_usable_sheet }
-import ./protocol { is_page, room_that_is_enough, spelled_page, spelled_part, spelled_sheet }
+import ./protocol { is_page, spelled_page, spelled_part, spelled_sheet }
 import ./stock { Stock }
+import ./text_sizes { max_line_size, max_part_size, room_that_is_enough }
 
 // Lists as many sheets as fit in `room` bytes, and at least one. Sheets are numbered from 1.
 pub fn page(id: Str, sheets: [Sheet], stock: Stock, first: Int, room: Int) -> Text {
@@ -36,14 +37,14 @@ fn sheet_line(sheet: Sheet, stock: Stock) -> Text {
   proved require 1 <= sheet.parts.size <= 4
 
   claim result == spelled_sheet(sheet, stock)
-  claim result.size <= 247 * sheet.parts.size + 21
+  claim result.size <= max_line_size(sheet.parts.size)
 
   parts = sheet.parts.map(part_text).join(" | ")
   if stock.mill is none { "{parts}\n" } else { "{sheet.length} = {parts}\n" }
 }
 
 fn part_text(part: Part) -> Text {
-  claim result == spelled_part(part) and result.size <= 244
+  claim result == spelled_part(part) and result.size <= max_part_size
 
   text = "{part.length} {piece_text(part.piece)}"
   if part.offcut is some(offcut) { "{text} + {piece_text(offcut)}" } else { text }

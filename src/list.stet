@@ -4,7 +4,8 @@ import decimal
 import ./order { Lot }
 import ./pitch { Pitch }
 import ./plan { Plan }
-import ./protocol { is_list, is_order_for, room_that_is_enough, spelled_list, spelled_lot }
+import ./protocol { is_list, is_order_for, spelled_list, spelled_lot }
+import ./text_sizes { max_area_size, max_lot_size, max_one_lot_list_size, room_that_is_enough }
 
 const min_lot_size = " 1x1".size
 
@@ -43,7 +44,7 @@ fn list_text(id: Str, roof_plan: Plan, shows_pitch: Bool, lots: [Lot]) -> Text {
   claim spelled_list(id, roof_plan, shows_pitch, lots).is_prefix_of(result)
   claim is_list(result, id, roof_plan, shows_pitch)
   claim result.size >= min_lot_size * lots.size
-  claim if lots.size <= 1 { result.size <= 400 + id.size }
+  claim if lots.size <= 1 { result.size <= id.size + max_one_lot_list_size }
 
   proof joined_size(lots.map(lot => spelled_lot(lot)))
   stock = roof_plan.stock
@@ -68,21 +69,21 @@ fn list_text(id: Str, roof_plan: Plan, shows_pitch: Bool, lots: [Lot]) -> Text {
 fn pitch_line(pitch: Pitch) -> Text { "pitch {pitch / 10}.{pitch % 10}\n" }
 
 fn lot_text(lot: Lot) -> Text {
-  claim result == spelled_lot(lot) and 3 <= result.size <= 41
+  claim result == spelled_lot(lot) and "1x1".size <= result.size <= max_lot_size
 
   "{lot.count}x{lot.length}"
 }
 
 // To the nearest tenth.
 fn square_meters(square_millimeters: Int) -> Text {
-  claim result.size <= 50
+  claim result.size <= max_area_size
 
   decimal.text((square_millimeters + 50_000) / 100_000, 1)
 }
 
 // Each lot takes at least three bytes, and a space parts it from the next.
 proof fn joined_size(words: [[u8]]) {
-  require every word in words { word.size >= 3 }
+  require every word in words { word.size >= "1x1".size }
 
   claim words.join(" ").size >= min_lot_size * words.size - 1
 }

@@ -8,6 +8,14 @@ import ./plan { Plan }
 import ./request { Question }
 import ./stock { Stock, is_sold }
 
+// These are README.md's figures. The code has limits of its own, which the claims hold to these.
+pub const longest_reply = 1200  // bytes
+pub const padded_request = 400  // bytes
+pub const most_places = 10_000
+
+// A reply is at most three times the size of its request, too.
+pub spec fn allowed_reply_size(datagram: [u8]) -> Int { min(longest_reply, 3 * datagram.size) }
+
 // The lots are the plan's sheets and no others, each at the shortest listed length that's long
 // enough. Every listed length is one that some sheet needs, the mill sells and the truck can carry.
 pub spec fn is_order_for(roof_plan: Plan, lots: [Lot]) -> Bool {
@@ -88,11 +96,6 @@ pub spec fn is_page(text: [u8], id: [u8], sheets: [Sheet], stock: Stock, first: 
 
   first >= 1
     and any last in first..=sheets.size { text == spelled_page(id, sheets, stock, first, last) }
-}
-
-// Any answer can be made to fit in this many bytes. A line of four parts takes the most.
-pub spec fn room_that_is_enough(id: [u8], stock: Stock) -> Int {
-  id.size + if stock.mill is none { 400 } else { 1100 }
 }
 
 pub spec fn is_refusal(text: [u8], id: [u8], reason: [u8]) -> Bool {

@@ -3,20 +3,23 @@ import ./cuts
 import ./list
 import ./meaning { could_be_millimeters, has_mistyped_name }
 import ./plan { Plan }
-import ./protocol { is_answer, is_refusal, room_that_is_enough }
+import ./protocol {
+  allowed_reply_size, is_answer, is_refusal, longest_reply, most_places, padded_request,
+}
 import ./refusal { Refusal }
 import ./request { Envelope }
 import ./size_limit
+import ./text_sizes { room_that_is_enough }
 
 // Returns none if the datagram should get no reply. It uses no port, so a request that's sent again
 // gets the same answer.
 pub fn answer(datagram: [u8]) -> Text? uses nothing {
-  claim if result is some(text) { text.size <= 1200 and text.size <= 3 * datagram.size }
+  claim if result is some(text) { text.size <= allowed_reply_size(datagram) }
   claim (result is none) == (request.open(datagram) is none)
 
   // A request gets its full reply, unless it's too short for that.
   claim if request.open(datagram) is some(envelope) and result is some(text) {
-    room = min(1200, 3 * datagram.size)
+    room = allowed_reply_size(datagram)
     full = respond(envelope, room)
     text == full or (full.size > room and is_refusal(text, envelope.id, "pad"))
   }
@@ -24,8 +27,8 @@ pub fn answer(datagram: [u8]) -> Text? uses nothing {
   // Padding is always enough, whatever the roof.
   claim if request.open(datagram) is some(envelope)
       and envelope.read() succeeds
-      and datagram.size >= 400 {
-    result == respond(envelope, 1200)
+      and datagram.size >= padded_request {
+    result == respond(envelope, longest_reply)
   }
 
   // Nobody is given sheets for an overhang, a lap or a rib that's too small to be millimeters.
@@ -50,7 +53,7 @@ fn respond(envelope: Envelope, room: Int) -> Text {
   // A request that can be read is answered from the plan for its own roof and stock. That doesn't
   // depend on the verb or the room, so a LIST and every page of CUTS are about the same sheets.
   claim if envelope.read() returns asked {
-    if plan.places(asked.roof, asked.stock) > 10_000 {
+    if plan.places(asked.roof, asked.stock) > most_places {
       is_refusal(result, envelope.id, "too-many-sheets")
     } else {
       is_answer(result, envelope.id, asked.question, Plan.new(asked.roof, asked.stock))
