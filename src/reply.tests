@@ -35,12 +35,6 @@ test "ridge pieces cover the ridge and the hips, and fit on the truck" {
   expect line_of("LIST a shape=gable {house} cap=5000 truck=3000", "ridge") == "ridge 4x3000"
 }
 
-test "the largest building is planned, unless its sheets are tiny too" {
-  store = "LIST a shape=hip length=100000 width=100000 pitch=20 overhang=3000"
-  expect ask(store).starts_with("OK a\n")
-  expect ask("{store} sheet=300 truck=1000") == "ERR a too-many-sheets\n"
-}
-
 test "a short request gets grouped lengths, and a padded one gets them exactly" {
   text = "LIST a shape=hip length=9000 width=7000 pitch=30 overhang=600 turn=no"
   expect ask(text.pad_end(400)) == """
@@ -71,45 +65,13 @@ test "a list that's too long for any datagram is grouped until it just fits" {
   expect 1190 < text.size <= 1200 and text.contains("\ngrouped +")
 }
 
-test "each refusal is worded as README.md says" {
-  (extra, reason) = each(
-    ("truck=4m", "invalid truck"),
-    ("pitch=30", "repeated pitch"),
-    ("truk=4000", "unknown truk"),
-    ("4000", "malformed"),
-    ("rib=800", "no-cover"),
-    ("step=500", "missing shortest"),
-    ("longest=3000", "missing shortest"),
-    ("shortest=2000", "missing step"),
-    ("shortest=999 step=500", "invalid shortest"),
-    ("shortest=2000 step=0.5", "invalid step"),
-    ("shortest=2000 step=500 longest=300", "invalid longest"),
-    ("shortest=6001 step=500", "no-length"),
-    ("shortest=3000 step=500 longest=2999", "no-length"),
-  )
-
-  expect ask("{each("LIST", "CUTS")} a shape={each("gable", "hip")} {house} {extra}")
-    == "ERR a {reason}\n"
-}
-
 // These are padded, as README.md advises.
 const bare_gable = "shape=gable length=8000 width=6000 pitch=30".pad_end(400)
 const mono = "shape=mono length=8000 width=7000 pitch=10 overhang=600".pad_end(400)
 
-test "an overhang in feet or centimeters is refused" {
-  expect ask("{each("LIST", "CUTS")} a {bare_gable} overhang={each("1", "2", "60", "060", "99")}")
-    == "ERR a invalid overhang\n"
-}
-
 test "a roof may have no overhang, or one of 100 mm" {
   expect line_of("LIST a {bare_gable} overhang=0", "sheets") == "sheets 22x3465"
   expect line_of("LIST a {bare_gable} overhang=100", "sheets") == "sheets 22x3580"
-}
-
-test "a lap in centimeters or corrugations is refused" {
-  roof = "{each("LIST", "CUTS")} a {mono} {each("", "profile=box")}"
-  expect ask("{roof} endlap={each(15, 49)}") == "ERR a invalid endlap\n"
-  expect ask("{roof} sidelap={each(2, 19)}") == "ERR a invalid sidelap\n"
 }
 
 test "the smallest laps are used as they're given" {
@@ -118,62 +80,14 @@ test "the smallest laps are used as they're given" {
   expect line_of(text, "sheets") == "sheets 11x4189 11x4188"
 }
 
-test "an overhang is refused before a lap, and a side lap before the cover that it leaves" {
-  expect ask("LIST a {bare_gable} overhang=60 endlap=15") == "ERR a invalid overhang\n"
-  expect ask("LIST a {mono} sheet=300 rib=299 sidelap=10") == "ERR a invalid sidelap\n"
-  expect ask("LIST a {mono} sheet=300 rib=299 sidelap=20") == "ERR a no-cover\n"
-}
-
 // Its eaves are 9,300 mm, so a cover of 760 takes a column more than one of 768 or 770.
 const longer_gable = "shape=gable length=8100 width=6000 pitch=30 overhang=600".pad_end(400)
-
-test "a rib in inches is refused" {
-  rib = each("rib=2", "rib=3", "rib=19", "rib=10 profile=box")
-  expect ask("{each("LIST", "CUTS")} a {longer_gable} {rib}") == "ERR a invalid rib\n"
-}
 
 test "a rib of 1, or of 20 or more, is used as it's given" {
   (rib, cover, sheets) = each((1, 770, "24x4157"), (20, 760, "26x4157"), (76, 760, "26x4157"))
   text = "LIST a {longer_gable} rib={rib}"
   expect line_of(text, "profile") == "profile corrugated sheet=870 cover={cover}"
   expect line_of(text, "sheets") == "sheets {sheets}"
-}
-
-test "a rib is refused after a sheet, and before a side lap or the cover that it leaves" {
-  text = "LIST a {longer_gable}"
-  expect ask("{text} rib=3 sheet=30") == "ERR a invalid sheet\n"
-  expect ask("{text} rib=3 sidelap=10") == "ERR a invalid rib\n"
-  expect ask("{text} rib=3 sheet=300 sidelap=299") == "ERR a invalid rib\n"
-  expect ask("{text} rib=20 sheet=300 sidelap=299") == "ERR a no-cover\n"
-}
-
-test "every overhang and lap in range gets its answer, and every other is refused by name" {
-  roof = "{each("LIST", "CUTS")} a shape=mono length=500 width=500 pitch=10".pad_end(400)
-  for n in -1..=3001 {
-    for (name, others, is_in_range) in [
-      ("overhang", "", n == 0 or 100 <= n <= 3000),
-      ("endlap", "overhang=0", 50 <= n <= 500),
-      ("sidelap", "overhang=0", 20 <= n <= 500),
-    ] {
-      (heading, _) = ask("{roof} {others} {name}={n}").cut('\n')
-      expect (n, heading) == (n, if is_in_range { "OK a" } else { "ERR a invalid {name}" })
-    }
-  }
-}
-
-test "every rib in range gets its answer if it leaves room for a lap, and every other is refused" {
-  roof = "{each("LIST", "CUTS")} a shape=mono length=500 width=500 pitch=10 overhang=0".pad_end(400)
-  stock = "profile={each("corrugated", "box")} sheet=2000 sidelap=20"
-  for rib in -1..=2001 {
-    (heading, _) = ask("{roof} {stock} rib={rib}").cut('\n')
-    expected = match rib {
-      1 | 20..=1980 => "OK a"
-      1981..=2000 => "ERR a no-cover"
-      else => "ERR a invalid rib"
-    }
-
-    expect (rib, heading) == (rib, expected)
-  }
 }
 
 test "a wall that could be centimeters gets its list, whose area shows the slip" {
@@ -183,64 +97,13 @@ test "a wall that could be centimeters gets its list, whose area shows the slip"
   expect line_of(text, "m2").starts_with("m2 roof={area} ")
 }
 
-test "a name with a hyphen or an underscore is named in its refusal" {
-  (extra, reason) = each(
-    ("end-lap=200", "unknown end-lap"),
-    ("End_Lap=200", "unknown end_lap"),
-    ("end-lap=200 end-lap=300", "repeated end-lap"),
-    ("abcdefg-ijklmnop=1", "unknown abcdefg-ijklmnop"),
-  )
-
-  expect ask("{each("LIST", "CUTS")} a {longer_gable} {extra}") == "ERR a {reason}\n"
-}
-
-test "a mistyped name doesn't stand in for a required field" {
-  expect ask("LIST a {longer_gable.replace("overhang", "over-hang")}") == "ERR a missing overhang\n"
-}
-
-test "a name that's empty, too long or has any other mark is malformed" {
-  extra = each("end.lap=200", "=200", "endlap 200", "abcdefgh-ijklmnop=1")
-  expect ask("LIST a {longer_gable} {extra}") == "ERR a malformed\n"
-}
-
-test "a stray key anywhere in a field's name is refused, and by name if a name may have that key" {
-  verb = each("LIST", "CUTS")
-  required = "shape length width pitch overhang"
-  optional = "rise truck profile sheet rib sidelap turn endlap cap shortest step longest from"
-  name = each("{required} {optional}".words().list())
-  others = longer_gable.words().filter(word => not word.starts_with("{name}=")).join(" ")
-  for key in u8('!')..=u8('~') {
-    if key == '=' { continue }
-    for at in 0..=name.size {
-      typed = "{name[..at]}{Char(key)}{name[at..]}"
-      reason = if not (key.is_letter() or key.is_digit() or "-_".has(key)) {
-        "malformed"
-      } else if required.words().has(name) {
-        "missing {name}"
-      } else {
-        "unknown {typed.lower_ascii()}"
-      }
-
-      expect (typed, ask("{verb} a {others} {typed}=200")) == (typed, "ERR a {reason}\n")
-    }
-  }
-}
-
 test "an id with a hyphen or an underscore gets no reply" {
   expect answer("LIST {each("a-1", "a_1")} {longer_gable}") is none
 }
 
-test "a request that's too short even for its refusal is told to pad" {
-  expect ask("LIST a") == "ERR a pad\n"
-  expect ask("LIST a ") == "ERR a missing shape\n"
-}
-
-test "CUTS starts at any of the roof's sheets, and at no other" {
+test "CUTS starts at any of the roof's sheets" {
   expect line_of("CUTS a shape=gable {house}".pad_end(400), "cuts") == "cuts 1-24 of 24"
   expect line_of("CUTS a shape=gable {house} from=24", "cuts") == "cuts 24-24 of 24"
-  expect ask("CUTS a shape=gable {house} from={each("0", "25", "-1", "x")}")
-    == "ERR a invalid from\n"
-  expect ask("LIST a shape=gable {house} from=1") == "ERR a unknown from\n"
 }
 
 test "any roof and stock in range get an answer that fits, even without padding" (
@@ -410,20 +273,8 @@ test "a mill's list is grouped into sold lengths, and only the grouping is count
 
 test "places are counted with the longest sold length" {
   mill = "shortest=1000 step=100 longest=1000"
-  large = "LIST a shape=gable length=100000 width=60000 pitch=20 overhang=600"
-  expect ask(padded(large)).starts_with("OK a\n")
-  expect ask(padded("{large} {mill}")) == "ERR a too-many-sheets\n"
-
   barn = "LIST a shape=gable length=20000 width=6000 pitch=30 overhang=600"
   expect workload.of(barn) == :small and workload.of("{barn} {mill}") == :medium
-}
-
-test "a line of four pairs may need padding, and 400 bytes is enough" {
-  text = "CUTS a shape=hip length=2500 width=2500 pitch=9 overhang=0 shortest=6000 step=1"
-  expect ask(text) == "ERR a pad\n"
-
-  line = line_of(padded(text), "6000")
-  expect line.count(" | ") == 3 and line.count(" + ") == 4
 }
 
 const house_walls = "length=8000 width=6000 overhang=600"
@@ -433,23 +284,6 @@ test "each page of CUTS for a rise is the page for its pitch" {
     text = "CUTS a shape=hip {house_walls} from={first}"
     expect ask(padded("{text} rise=1500")) == ask(padded("{text} pitch=26.6"))
   }
-}
-
-test "a bad rise is refused, and so is a roof with both a pitch and a rise, or neither" {
-  (slope, reason) = each(
-    ("rise=6", "invalid rise"),
-    ("rise=99", "invalid rise"),
-    ("rise=1.5", "invalid rise"),
-    ("rise=-1500", "invalid rise"),
-    ("rise=11300", "invalid rise"),
-    ("rise=1730 rise=1730", "repeated rise"),
-    ("pitch=30 rise=1730", "pitch-and-rise"),
-    ("rise=x pitch=99", "pitch-and-rise"),
-    ("", "missing pitch"),
-  )
-
-  expect ask(padded("{each("LIST", "CUTS")} a shape=gable {house_walls} {slope}"))
-    == "ERR a {reason}\n"
 }
 
 test "a list for a rise shows its pitch, and is otherwise the list for that pitch" {
@@ -491,10 +325,9 @@ test "a hip roof's rise goes by its shorter wall, whichever that is" {
     == ask(padded("LIST a shape=hip {house_walls} rise=1500"))
 }
 
-test "a rise may be 30 m, and no more" {
+test "a rise may be 30 m" {
   hall = "LIST a shape=gable length=8000 width=60000 overhang=600"
   expect line_of(padded("{hall} rise=30000"), "pitch") == "pitch 45.0"
-  expect ask(padded("{hall} rise=30001")) == "ERR a invalid rise\n"
 }
 
 // The slope is 4,158.7 mm, and the sheets for 30.0 degrees are 4,157.

@@ -6,6 +6,10 @@ test "a wider side lap costs whole ribs" {
   expect Stock { ..Stock.typical(:box), side_lap: 71 }.cover() == 750
 }
 
+test "a sheet may cover just one rib" {
+  expect Stock { ..Stock.typical(:corrugated), width: 500, rib: 400, side_lap: 100 }.cover() == 400
+}
+
 test "the longest sheet is the last step that both the mill and the truck allow" {
   (mill, truck, expected) = each(
     (Mill { shortest: 2000, step: 500, longest: 3000 }, 6000, 3000),
