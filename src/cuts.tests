@@ -1,3 +1,4 @@
+import ./asking { all_cuts, ask, house, line_of, list_for, shop }
 import ./stock { Mill }
 
 const any_length = Stock.typical(:corrugated)
@@ -46,6 +47,36 @@ test "with a mill, a line gives the ordered length and then each part, even if i
     cuts 1-2 of 2
     4000 = 2761 left 1520,0 2760 1756/2760 + back 0,0 1005 0/1005 | 1005 back 0,0 1005 0/1005
     2500 = 2150 front 760,2000 2150
+
+    """
+}
+
+test "CUTS starts at any of the roof's sheets" {
+  expect line_of(ask("CUTS a {house}"), "cuts") == "cuts 1-24 of 24"
+  expect line_of(ask("CUTS a {house} from=24"), "cuts") == "cuts 24-24 of 24"
+}
+
+test "CUTS counts sheets, and not their parts" {
+  fields = "shape=mono length=4000 width=500 pitch=0 overhang=0 shortest=3000 step=500"
+  expect line_of(list_for(fields), "sheets") == "sheets 2x3000"
+  expect all_cuts(fields) == [
+    "3000 = 500 front 0,0 500 | 500 front 760,0 500 | 500 front 1520,0 500 | 500 front 2280,0 500",
+    "3000 = 500 front 3040,0 500 | 500 front 3800,0 500",
+  ]
+
+  expect line_of(ask("CUTS a {fields} from=2"), "cuts") == "cuts 2-2 of 2"
+  expect ask("CUTS a {fields} from=3") == "ERR a invalid from\n"
+}
+
+test "sheets come in the order that they were started" {
+  lean_to = "shape=mono length=1400 width=3000 rise=400 overhang=300 profile=box"
+  expect ask("CUTS a {lean_to} {shop}") == """
+    OK a
+    cuts 1-4 of 4
+    2000 = 2000 front 0,0 2000
+    2000 = 2000 front 1000,0 2000
+    2000 = 1782 front 0,1850 1782
+    2000 = 1782 front 1000,1850 1782
 
     """
 }

@@ -1,9 +1,9 @@
 // These tests run the real main on a simulated network and clock.
 import server/scenarios { checkpoint, main_host, send_sigterm, udp_connect_to, write_bytes }
+import ./asking { house }
 
 with scenarios
 
-const gable = "shape=gable length=8000 width=6000 pitch=30 overhang=600"
 const school = "shape=hip length=30000 width=18000 pitch=25 overhang=600"
 const store = "shape=gable length=60000 width=40000 pitch=20 overhang=600 truck=3000"
 
@@ -17,18 +17,39 @@ fn send(client: Str, text: Str) -> Text {
   write_bytes(client, text, 1s).bytes().utf8_lossy()
 }
 
+// That many dealers send a LIST for the roof at once. Each has to get what an idle server gives.
+fn replies_to_crowd(dealers: Int, roof: Str) -> List<Text> {
+  // Sending takes time, in which the line would start to move. The socket holds 256 datagrams.
+  main_host().pause(100ms)
+  tasks.map_index(dealers, i => {
+    request = "LIST d{i} {roof}".pad_end(400)
+    text = send("dealer-{i}", request)
+    expect text == reply.answer(request)
+    text
+  })
+}
+
+// Asks about all the roofs at once. Returns whether each was answered, and after how many seconds.
+fn outcomes_of(roofs: [Str]) -> List<(Bool, Int)> {
+  start = Clock.monotonic()
+  tasks.map(roofs, roof => {
+    is_answered = answer_in_turn("LIST a {roof}") is not none
+    (is_answered, (Clock.monotonic() - start).seconds())
+  })
+}
+
 test "a request is answered, and gets the same answer when it's sent again" {
   with_server(() => {
-    first = send("dealer", "LIST a1 {gable}")
+    first = send("dealer", "LIST a1 {house}")
     expect first.starts_with("OK a1\n") and first.contains("roof=76.5")
     expect send("dealer", "LIST a2 shape=dome") == "ERR a2 invalid shape\n"
-    expect send("dealer", "LIST a1 {gable}") == first
+    expect send("dealer", "LIST a1 {house}") == first
   })
 }
 
 test "dealers who ask at once each get their own answer" {
   with_server(() => {
-    requests = List.filled_by(3, i => "LIST d{i} {gable.replace("8000", "{i + 5}000")}")
+    requests = List.filled_by(3, i => "LIST d{i} {house.replace("8000", "{i + 5}000")}")
     replies = simulate(only: [], () => tasks.map_index(3, i => send("dealer-{i}", requests[i])))
     for i, request in requests { expect replies[i] == reply.answer(request) }
   })
@@ -38,7 +59,7 @@ test "medium and large roofs that arrive at once take turns, and all are answere
   with_server(() => {
     requests = List.filled_by(6, i => "LIST d{i} {if i % 2 == 0 { school } else { store }}")
     expect workload.of(requests[0]) == :medium and workload.of(requests[1]) == :large
-    expect workload.of("LIST a {gable}") == :small
+    expect workload.of("LIST a {house}") == :small
 
     replies = simulate(only: [], () => tasks.map_index(6, i => send("dealer-{i}", requests[i])))
     for i, request in requests { expect replies[i] == reply.answer(request) }
@@ -55,7 +76,7 @@ test "a school gets the same list however much it's padded" {
 
 test "an idle server answers a roof of any size, with either verb and any padding" {
   with_server(() => {
-    for roof in [gable, school, store] {
+    for roof in [house, school, store] {
       for verb in ["LIST", "CUTS"] {
         for size in [0, 399, 400, 401, 1200, 1499, 1500] {
           request = "{verb} a {roof}".pad_end(size)
@@ -63,18 +84,6 @@ test "an idle server answers a roof of any size, with either verb and any paddin
         }
       }
     }
-  })
-}
-
-// That many dealers send a LIST for the roof at once. Each has to get what an idle server gives.
-fn replies_to_crowd(dealers: Int, roof: Str) -> List<Text> {
-  // Sending takes time, in which the line would start to move. The socket holds 256 datagrams.
-  main_host().pause(100ms)
-  tasks.map_index(dealers, i => {
-    request = "LIST d{i} {roof}".pad_end(400)
-    text = send("dealer-{i}", request)
-    expect text == reply.answer(request)
-    text
   })
 }
 
@@ -92,22 +101,13 @@ test "a crowd that just fills its line is answered, and so is the next one" {
   })
 }
 
-// Asks about all the roofs at once. Returns whether each was answered, and after how many seconds.
-fn outcomes_of(roofs: [Str]) -> List<(Bool, Int)> {
-  start = Clock.monotonic()
-  tasks.map(roofs, roof => {
-    is_answered = answer_in_turn("LIST a {roof}") is not none
-    (is_answered, (Clock.monotonic() - start).seconds())
-  })
-}
-
 // Work takes no time in a test, so a turn that never comes stands in for a busy server.
 test "a large roof waits two seconds at most, only if there's room in line, and holds up no other"
     with LargeTurn = Semaphore.new(0),
       LargeLine = Semaphore.new(2),
       MediumTurn = Semaphore.new(1),
       MediumLine = Semaphore.new(2) {
-  expect outcomes_of([store, store, store, school, gable])
+  expect outcomes_of([store, store, store, school, house])
     == [(false, 2), (false, 2), (false, 0), (true, 0), (true, 0)]
 }
 
@@ -116,7 +116,7 @@ test "a medium roof does the same, in a line of its own"
       LargeLine = Semaphore.new(2),
       MediumTurn = Semaphore.new(0),
       MediumLine = Semaphore.new(2) {
-  expect outcomes_of([school, school, school, store, gable])
+  expect outcomes_of([school, school, school, store, house])
     == [(false, 2), (false, 2), (false, 0), (true, 0), (true, 0)]
 }
 
@@ -146,8 +146,8 @@ test "a roof whose turn comes just within two seconds is answered"
 test "a datagram that isn't a request, or is too long, gets no reply" {
   with_server(() => {
     expect send("stranger", "ERR a1 invalid shape\n") == ""
-    expect send("stranger", "LIST a1 {gable}".pad_end(1501)) == ""
-    expect send("dealer", "LIST a1 {gable}".pad_end(1500)).starts_with("OK a1\n")
+    expect send("stranger", "LIST a1 {house}".pad_end(1501)) == ""
+    expect send("dealer", "LIST a1 {house}".pad_end(1500)).starts_with("OK a1\n")
   })
 }
 

@@ -1,4 +1,5 @@
-const house = "shape=hip length=8000 width=6000 pitch=22.5 overhang=600"
+import ./asking { house, house_with, list_for, shop }
+import ./reply
 
 fn read_fields(fields: Str) -> Request {
   (open("LIST a {fields}") else panic("it has a verb and an id")).read()
@@ -7,7 +8,7 @@ fn read_fields(fields: Str) -> Request {
 test "fields may come in any order and any case" {
   building = Building { shape: :hip, length: 8000, width: 6000 }
   roof = Roof { building, pitch: 225, overhang: 600 }
-  expect read_fields(house).roof == roof
+  expect read_fields(house_with("shape=hip pitch=22.5")).roof == roof
   expect read_fields("Overhang=600\tPITCH=22.5\r\nwidth=6000  length=8000 shape=Hip\n").roof == roof
   expect open("List K7")?.id == "K7"
 }
@@ -16,12 +17,20 @@ test "a datagram without a verb and an id isn't a request" {
   expect open(each("", "LIST", "LIST {house}", "LIST 12345678901234567", "OK a", "ERR a x")) is none
 }
 
+test "an id with a hyphen or an underscore gets no reply" {
+  expect reply.answer("LIST {each("a-1", "a_1")} {house}") is none
+}
+
+test "a pitch may end in zeros" {
+  expect list_for(house_with("pitch={each("30.0", "30.00")}")) == list_for(house)
+}
+
 // A stray digit makes another good number, and so does a point between a pitch's digits. Nothing
 // could tell those from what was meant.
 test "one stray key never changes a request without warning" {
   pitch = each("0", "0.5", "5", "10", "22.5", "30", "75")
   stock = "sheet=900 rib=100 sidelap=80 endlap=250 truck=4000 cap=1800"
-  fields = "{house.replace("22.5", pitch)} {stock} shortest=2000 step=500 longest=3000"
+  fields = house_with("shape=hip pitch={pitch} {stock} {shop}")
   meant = read_fields(fields)
   for at in 1..=fields.size {
     is_inside_pitch = fields[..at].last_bytes(7).starts_with("pitch=") and pitch.size == 2
@@ -52,17 +61,8 @@ test "a profile gives the defaults, and a field replaces each" {
   }
 }
 
-const shop = "shortest=2000 step=500 longest=3000"
-
 test "a mill's fields are used as they're given, and its longest may be left out" {
   expect read_fields("{house} {shop}").stock.mill
     == Mill { shortest: 2000, step: 500, longest: 3000 }
   expect read_fields("STEP=1 {house} truck=30000 Shortest=1000").stock.longest_sheet() == 30_000
-}
-
-const walls = "shape=gable length=8000 width=6000 overhang=600"
-
-test "a rise gives the roof that its pitch would" {
-  (rise, pitch) = each((0, "0"), (100, "1.9"), (1730, "30"), (1735, "30.1"), (11_196, "75"))
-  expect read_fields("RISE={rise} {walls}").roof == read_fields("{walls} pitch={pitch}").roof
 }

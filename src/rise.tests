@@ -1,4 +1,27 @@
+import ./asking { all_cuts, ask, house, house_with, line_of, list_for, shop }
+import ./request
 import ./roof { Shape, Wall }
+
+fn house_by_rise(changes: Str) -> Text { house_with(changes, without: "pitch") }
+
+fn roof_of(fields: Str) -> Roof {
+  (request.open("LIST a {fields}") else panic("it has a verb and an id")).read().roof
+}
+
+// A model in floats, which goes by the triangle that was measured.
+fn falls_short(roof: Roof, rise: Rise) -> Bool {
+  Building { shape, length, width } = roof.building
+  (run, overhang) = match shape {
+    :mono => (F64(width), F64(2 * roof.overhang))
+    :gable => (F64(width) / 2.0, F64(roof.overhang))
+    :hip => (F64(min(length, width)) / 2.0, F64(roof.overhang))
+  }
+
+  slope = F64(rise).hypot(run) * (run + overhang) / run
+  roof.faces().any(face => F64(face.height) < slope - 1e-9)
+}
+
+// Working out the pitch
 
 // 1,736 mm is 30.056 degrees, and 1,735 mm is 30.042.
 test "a pitch is rounded to the nearest tenth" {
@@ -45,18 +68,6 @@ test "a slope that ends exactly at the ridge reaches it" {
   expect roof_with_rise(shed, rise: 500, overhang: 0).pitch == 226
 }
 
-fn falls_short(roof: Roof, rise: Rise) -> Bool {
-  Building { shape, length, width } = roof.building
-  (run, overhang) = match shape {
-    :mono => (F64(width), F64(2 * roof.overhang))
-    :gable => (F64(width) / 2.0, F64(roof.overhang))
-    :hip => (F64(min(length, width)) / 2.0, F64(roof.overhang))
-  }
-
-  slope = F64(rise).hypot(run) * (run + overhang) / run
-  roof.faces().any(face => F64(face.height) < slope - 1e-9)
-}
-
 test "every rise is covered, and only one that would fall short leaves the nearest pitch" {
   (length, width) = each((500, 500), (8000, 6001), (4999, 9000), (100_000, 100_000))
   building = Building { shape: each(Shape.all), length, width }
@@ -69,4 +80,65 @@ test "every rise is covered, and only one that would fall short leaves the neare
     expect not falls_short(roof, rise)
     expect roof.pitch == nearest.pitch + if falls_short(nearest, rise) { 1 } else { 0 }
   }
+}
+
+// Asking with a rise
+
+test "a rise gives the roof that its pitch would" {
+  (rise, pitch) = each((0, "0"), (100, "1.9"), (1730, "30"), (1735, "30.1"), (11_196, "75"))
+  expect roof_of("RISE={rise} {house_by_rise("")}") == roof_of(house_with("pitch={pitch}"))
+}
+
+test "a list for a rise shows its pitch, and is otherwise the list for that pitch" {
+  list = list_for(house_by_rise("rise=1730"))
+  expect list == """
+    OK a
+    profile corrugated sheet=870 cover=760
+    pitch 30.0
+    sheets 24x4157
+    ridge 5x2000
+    m2 roof=76.5 bought=86.8 waste=0.2
+
+    """
+
+  expect list_for(house) == list.replace("pitch 30.0\n", "")
+}
+
+test "each page of CUTS for a rise is the page for its pitch" {
+  (by_rise, by_pitch) = (house_by_rise("shape=hip rise=1500"), house_with("shape=hip pitch=26.6"))
+  for first in 1..=all_cuts(by_pitch).size {
+    expect ask("CUTS a {by_rise} from={first}") == ask("CUTS a {by_pitch} from={first}")
+  }
+}
+
+test "each shape's rise gives its pitch and its sheets" {
+  (changes, pitch, sheets) = each(
+    ("shape=hip rise=1500", "26.6", "2x5471 10x4375 2x4308 2x4084 4x4027 2x3457 1x3233 1x403"),
+    ("length=6000 width=8000 rise=1500", "20.6", "20x4915"),
+    ("overhang=0 rise=1500", "26.6", "22x3356"),
+    ("shape=mono length=5000 width=4000 overhang=300 rise=900", "12.7", "8x4716"),
+    ("rise=0", "0.0", "24x3600"),
+    ("rise=3000", "45.0", "24x5092"),
+    ("rise=11196", "75.0", "48x4737 24x4736"),
+    ("shape=hip rise=1730 profile=box {shop}", "30.0", "8x3000 24x2500 8x2000"),
+  )
+
+  lines = list_for(house_by_rise(changes)).lines()
+  expect lines[2] == "pitch {pitch}" and lines[3] == "sheets {sheets}"
+  expect (lines[4] == "ridge none") == changes.starts_with("shape=mono")
+}
+
+test "a hip roof's rise goes by its shorter wall, whichever that is" {
+  expect list_for(house_by_rise("shape=hip length=6000 width=8000 rise=1500"))
+    == list_for(house_by_rise("shape=hip rise=1500"))
+}
+
+test "the highest rise gets its pitch" {
+  expect line_of(list_for(house_by_rise("width=60000 rise=30000")), "pitch") == "pitch 45.0"
+}
+
+// The slope is 4,158.7 mm, and the sheets for 30.0 degrees are 4,157.
+test "a list shows the next tenth if the nearest would leave its sheets short" {
+  list = list_for(house_by_rise("rise=1735"))
+  expect line_of(list, "pitch") == "pitch 30.1" and line_of(list, "sheets") == "sheets 24x4162"
 }

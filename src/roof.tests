@@ -1,3 +1,5 @@
+import ./asking { house_with, line_of, list_for }
+
 fn house(shape: Shape, length: Wall = 8000, width: Wall = 6000) -> Roof {
   Roof { building: Building { shape, length, width }, pitch: 300, overhang: 600 }
 }
@@ -49,4 +51,9 @@ test "a roof has a ridge wherever two faces meet" {
   expect house(:gable).ridges() == [9200]
   expect house(:hip).ridges() == [5500, 5500, 5500, 5500, 2000]
   expect house(:hip, length: 6000).ridges() == [5500, 5500, 5500, 5500]
+}
+
+test "a roof may have no overhang, or one of 100 mm" {
+  (overhang, sheets) = each((0, "22x3465"), (100, "22x3580"))
+  expect line_of(list_for(house_with("overhang={overhang}")), "sheets") == "sheets {sheets}"
 }
