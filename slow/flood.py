@@ -7,14 +7,16 @@ that's otherwise idle:
     stet build && PROGRAM=tmp/main PORT=9000 slow/flood.py
 """
 import itertools
-import os
 import pathlib
 import select
 import sys
 import time
 
 sys.path.insert(0, str(pathlib.Path(__file__).parent.parent / "test"))
-from load import HOUSE, SCHOOL, SLOWEST, STORE, connect, running_server
+from support.roofs import (
+    HOUSE, SCHOOL, SLOW_TO_GROUP, SLOWEST_LARGE, SLOWEST_MEDIUM, SLOWEST_SMALL, STORE,
+)
+from support.server import LONGEST_REQUEST, PADDED, Client, running_server
 
 # These are README.md's. Each is in requests a second, with the roofs that it keeps answered.
 SAFE_RATES = {2000: [HOUSE], 100: [HOUSE, SCHOOL], 4: [HOUSE, SCHOOL, STORE]}
@@ -27,59 +29,47 @@ SECONDS = 20
 SECONDS_BETWEEN_DEALERS = 0.2
 SECONDS_FOR_LAST_REPLY = 3
 
-# The slowest roofs known of each size, with the padding that makes them slowest.
-SMALL = (
-    "LIST b shape=hip length=503 width=512 pitch=59 overhang=109 sheet=482 rib=1 sidelap=477"
-    " endlap=56 truck=28078"
-)
-MEDIUM = (
-    "LIST b shape=hip length=500 width=619 pitch=52 overhang=591 sheet=505 rib=1 sidelap=500"
-    " endlap=500 truck=7087"
-).ljust(1500)
-LARGE = f"LIST b {SLOWEST} truck=3448 shortest=3261 step=13".ljust(1500)
-
-# A medium roof whose list has to be grouped a long way.
-SLOW_TO_GROUP = (
-    "LIST b shape=hip length=86185 width=56524 pitch=15 overhang=0 sheet=703 rib=300 sidelap=379"
-    " truck=30000 turn=no"
-).ljust(400)
+# Each is a roof, and the padding that makes it slowest.
+SMALL = (SLOWEST_SMALL, 0)
+MEDIUM = (SLOWEST_MEDIUM, LONGEST_REQUEST)
+LARGE = (SLOWEST_LARGE, LONGEST_REQUEST)
 
 # A firewall can't tell one size from another, so each rate has to be safe from all of these. In a
 # mix, a few large roofs take time from the rest.
 FLOODS = {
     "small": [SMALL],
     "medium": [MEDIUM],
-    "slow to group": [SLOW_TO_GROUP],
+    "slow to group": [(SLOW_TO_GROUP, PADDED)],
     "large": [LARGE],
     "mostly small": [LARGE, MEDIUM, *[SMALL] * 18],
     "mostly medium": [LARGE, *[MEDIUM] * 9],
 }
 
 
-def count_unanswered(port, rate, flood, roofs):
+def count_unanswered(rate, flood, roofs):
     """Sends `flood`'s requests over and over, in bursts, while dealers ask about `roofs` in turn."""
     flood, roofs = itertools.cycle(flood), itertools.cycle(roofs)
-    with running_server(port), connect(port) as stranger, connect(port) as dealer:
+    with running_server(), Client() as stranger, Client() as dealer:
         start, sent, asked, answered = time.monotonic(), 0, 0, 0
         while (now := time.monotonic() - start) < SECONDS + SECONDS_FOR_LAST_REPLY:
             while sent < min(now, SECONDS) * rate:
-                for request in itertools.islice(flood, BURST):
-                    stranger.send(request.encode())
+                for roof, pad_to in itertools.islice(flood, BURST):
+                    stranger.send_request(f"LIST b {roof}", pad_to)
                 sent += BURST
             if asked * SECONDS_BETWEEN_DEALERS < min(now, SECONDS):
-                dealer.send(f"LIST a {next(roofs)}".ljust(400).encode())
+                dealer.send_request(f"LIST a {next(roofs)}", PADDED)
                 asked += 1
             if select.select([dealer], [], [], 0.001)[0]:
-                assert dealer.recv(65536).startswith(b"OK a\n")
+                assert dealer.next_reply().startswith("OK a\n")
                 answered += 1
-        assert stranger.recv(65536).startswith(b"OK b\n")
+        assert stranger.next_reply().startswith("OK b\n")
     return asked - answered, asked
 
 
 def main():
-    port, is_safe = int(os.environ["PORT"]), True
+    is_safe = True
     for (rate, roofs), (name, flood) in itertools.product(SAFE_RATES.items(), FLOODS.items()):
-        lost, asked = count_unanswered(port, MARGIN * rate, flood, roofs)
+        lost, asked = count_unanswered(MARGIN * rate, flood, roofs)
         print(f"{MARGIN * rate} a second, {name}: {lost} of {asked} unanswered", flush=True)
         is_safe = is_safe and lost == 0
     sys.exit(0 if is_safe else 1)

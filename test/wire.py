@@ -2,11 +2,10 @@
 """Builds roofs from the real server's replies, and checks them against geometry of its own."""
 import bisect
 import math
-import os
 import random
-import socket
-import subprocess
 from collections import namedtuple
+
+from support.server import LONGEST_REQUEST, PADDED, Client, running_server
 
 Piece = namedtuple("Piece", "face x y length left right")
 Part = namedtuple("Part", "length pieces")
@@ -20,24 +19,19 @@ PROFILES = {
     "box": {"sheet": 1070, "rib": 250, "sidelap": 60, "turn": "no"},
 }
 
-client = socket.socket(socket.AF_INET, socket.SOCK_DGRAM)
-client.settimeout(30)
+client = Client()
 
 
-def send(verb, asked, size):
+def ask(verb, asked, pad_to=0):
     fields = " ".join(f"{name}={value}" for name, value in asked.items())
-    request = f"{verb} t {fields}".ljust(size).encode()
-    client.send(request)
-    reply = client.recv(65536)
-    assert len(reply) <= min(1200, 3 * len(request)), request
-    return reply
+    return client.ask(f"{verb} t {fields}", pad_to)
 
 
-def ask(verb, asked, size):
+def answer_to(verb, asked, pad_to):
     """Returns the reply's lines after the first, each as a list of words."""
-    reply = send(verb, asked, size)
-    assert reply.startswith(b"OK t\n"), reply
-    return [line.split() for line in reply.decode().splitlines()[1:]]
+    reply = ask(verb, asked, pad_to)
+    assert reply.startswith("OK t\n"), reply
+    return [line.split() for line in reply.splitlines()[1:]]
 
 
 def read_piece(face, place, length, cut=None):
@@ -62,7 +56,8 @@ def read_sheets(asked):
     """Returns each sheet's length and parts, from every page of CUTS."""
     sheets = []
     while True:
-        (_, shown, _, count), *lines = ask("CUTS", {**asked, "from": len(sheets) + 1}, 400)
+        page = answer_to("CUTS", {**asked, "from": len(sheets) + 1}, PADDED)
+        (_, shown, _, count), *lines = page
         assert shown == f"{len(sheets) + 1}-{len(sheets) + len(lines)}"
         sheets += [read_sheet(asked, " ".join(words)) for words in lines]
         if len(sheets) == int(count):
@@ -283,22 +278,22 @@ def check_roof(asked):
     roof = {**PROFILES[roof["profile"]], **roof}
     if "rise" in roof:
         if 0 < roof["rise"] < 100 or roof["rise"] > 30_000 or as_built(roof)["pitch"] > 75:
-            assert send("LIST", asked, 0) == b"ERR t invalid rise\n"
+            assert ask("LIST", asked) == "ERR t invalid rise\n"
             return "invalid rise"
         roof["pitch"] = pitch_to_show(roof)
     if 2 <= roof["rib"] <= 19:
-        assert send("LIST", asked, 0) == b"ERR t invalid rib\n"
+        assert ask("LIST", asked) == "ERR t invalid rib\n"
         return "invalid rib"
     if roof["rib"] + roof["sidelap"] > roof["sheet"]:
-        assert send("LIST", asked, 0) == b"ERR t no-cover\n"
+        assert ask("LIST", asked) == "ERR t no-cover\n"
         return "no-cover"
     if not sold_lengths(roof):
-        assert send("LIST", asked, 0) == b"ERR t no-length\n"
+        assert ask("LIST", asked) == "ERR t no-length\n"
         return "no-length"
 
     faces, _ = measure(roof)
     if sum(columns_on(roof, face) * courses_on(roof, face) for face in faces.values()) > 10_000:
-        assert send("LIST", asked, 0) == b"ERR t too-many-sheets\n"
+        assert ask("LIST", asked) == "ERR t too-many-sheets\n"
         return "too-many-sheets"
 
     sheets = read_sheets(asked)
@@ -318,7 +313,8 @@ def check_roof(asked):
         check_packing(roof, sheets)
     needed = sorted(length for length, _ in sheets)
     laid = sum(laid_area(roof, faces[piece.face], piece) for piece in pieces)
-    lists = [{name: words for name, *words in ask("LIST", asked, size)} for size in (0, 400)]
+    answers = [answer_to("LIST", asked, pad_to) for pad_to in (0, PADDED)]
+    lists = [{name: words for name, *words in answer} for answer in answers]
     for lines in lists:
         check_list(roof, lines, needed, laid)
     return "grouped" if any("grouped" in lines for lines in lists) else "exact"
@@ -424,26 +420,17 @@ def check_grouped_for_mills():
 
 def check_too_long():
     """A request that was cut at 1,500 bytes and then answered would lose its truck."""
-    house = b"shape=gable length=8000 width=6000 pitch=30 overhang=600"
-    client.send((b"LIST long " + house).ljust(1500) + b" truck=3000")
-    client.send(b"LIST t " + house)
-    assert client.recv(65536).startswith(b"OK t\n")
+    house = "shape=gable length=8000 width=6000 pitch=30 overhang=600"
+    client.send_request(f"LIST long {house}".ljust(LONGEST_REQUEST) + " truck=3000")
+    assert client.ask(f"LIST t {house}").startswith("OK t\n")
 
 
 def main():
-    port = int(os.environ["PORT"])
-    command = [os.environ["PROGRAM"], "--listen", f"127.0.0.1:{port}"]
-    with subprocess.Popen(command, stdout=subprocess.PIPE) as server:
-        try:
-            assert server.stdout.readline().startswith(b"listening")
-            client.connect(("127.0.0.1", port))
-            check_too_long()
-            check_long_thin_roof()
-            check_grouped_for_mills()
-            check_random_roofs()
-        finally:
-            server.terminate()
-    assert server.returncode == 0
+    with running_server():
+        check_too_long()
+        check_long_thin_roof()
+        check_grouped_for_mills()
+        check_random_roofs()
 
 
 if __name__ == "__main__":
