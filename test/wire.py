@@ -184,7 +184,7 @@ def check_courses(roof, face, pieces):
 
 
 def check_packing(roof, sheets):
-    """Places the parts' lengths again, as NOTES.md says, and expects the same sheets."""
+    """Puts the parts on sheets again, as NOTES.md says, and expects the same sheets."""
     sold = sold_lengths(roof)
 
     def ordered(lengths):
@@ -205,7 +205,7 @@ def check_packing(roof, sheets):
     assert cut == [(ordered(held), held) for held in model]
 
 
-def check_cutting(roof, length, pieces):
+def check_part(roof, length, pieces):
     assert max(piece.length for piece in pieces) <= length <= sold_lengths(roof)[-1]
     if len(pieces) == 1:
         assert length == pieces[0].length
@@ -272,31 +272,36 @@ def check_list(roof, lines, needed, laid):
     assert abs(m2["waste"] - (bought - laid) / 1e6) <= 0.06 + laid / 1e9
 
 
-def check_roof(asked):
-    """Returns how it was answered."""
+def with_defaults(asked):
     roof = {**DEFAULTS, **asked}
-    roof = {**PROFILES[roof["profile"]], **roof}
-    if "rise" in roof:
-        if 0 < roof["rise"] < 100 or roof["rise"] > 30_000 or as_built(roof)["pitch"] > 75:
-            assert ask("LIST", asked) == "ERR t invalid rise\n"
-            return "invalid rise"
-        roof["pitch"] = pitch_to_show(roof)
+    return {**PROFILES[roof["profile"]], **roof}
+
+
+def as_planned(roof):
+    """Returns the roof with the pitch that its sheets are worked out from."""
+    return {**roof, "pitch": pitch_to_show(roof)} if "rise" in roof else roof
+
+
+def expected_refusal(roof):
+    """Returns None if it should be answered. A drawn roof can have no other faults than these."""
+    rise = roof.get("rise", 0)
+    if 0 < rise < 100 or rise > 30_000 or as_built(roof)["pitch"] > 75:
+        return "invalid rise"
     if 2 <= roof["rib"] <= 19:
-        assert ask("LIST", asked) == "ERR t invalid rib\n"
         return "invalid rib"
     if roof["rib"] + roof["sidelap"] > roof["sheet"]:
-        assert ask("LIST", asked) == "ERR t no-cover\n"
         return "no-cover"
     if not sold_lengths(roof):
-        assert ask("LIST", asked) == "ERR t no-length\n"
         return "no-length"
-
-    faces, _ = measure(roof)
+    faces, _ = measure(as_planned(roof))
     if sum(columns_on(roof, face) * courses_on(roof, face) for face in faces.values()) > 10_000:
-        assert ask("LIST", asked) == "ERR t too-many-sheets\n"
         return "too-many-sheets"
+    return None
 
-    sheets = read_sheets(asked)
+
+def check_sheets(roof, sheets):
+    """Checks what CUTS gave, and returns the area of the steel that ends up on the roof."""
+    faces, _ = measure(roof)
     parts = [part for _, cut in sheets for part in cut]
     pieces = [piece for part in parts for piece in part.pieces]
     for name, face in faces.items():
@@ -308,19 +313,34 @@ def check_roof(asked):
         if "shortest" in roof:
             check_courses(roof, face, on_face)
     for part in parts:
-        check_cutting(roof, *part)
+        check_part(roof, *part)
     if "shortest" in roof:
         check_packing(roof, sheets)
+    return sum(laid_area(roof, faces[piece.face], piece) for piece in pieces)
+
+
+def check_answers(asked):
+    """Checks CUTS, and LIST with and without padding. Returns whether either list was grouped."""
+    roof, sheets = as_planned(with_defaults(asked)), read_sheets(asked)
+    laid = check_sheets(roof, sheets)
     needed = sorted(length for length, _ in sheets)
-    laid = sum(laid_area(roof, faces[piece.face], piece) for piece in pieces)
     answers = [answer_to("LIST", asked, pad_to) for pad_to in (0, PADDED)]
     lists = [{name: words for name, *words in answer} for answer in answers]
     for lines in lists:
         check_list(roof, lines, needed, laid)
-    return "grouped" if any("grouped" in lines for lines in lists) else "exact"
+    return any("grouped" in lines for lines in lists)
 
 
-def random_roof(rng):
+def check_roof(asked):
+    """Returns "exact", "grouped" or the reason that it was refused."""
+    if reason := expected_refusal(with_defaults(asked)):
+        assert ask("LIST", asked) == f"ERR t {reason}\n"
+        return reason
+    return "grouped" if check_answers(asked) else "exact"
+
+
+def draw_moderate_roof(rng):
+    """Keeps to walls of 30 m, 60 degrees and wide sheets, so that few are refused."""
     length = rng.randint(500, 30_000)
     return {
         "shape": rng.choice(["mono", "gable", "hip", "hip", "hip"]),
@@ -338,7 +358,7 @@ def random_roof(rng):
     }
 
 
-def any_roof(rng):
+def draw_full_range_roof(rng):
     """Draws from each field's whole range, and leaves about half of the optional ones out."""
 
     def draw(least, usual, most):
@@ -365,7 +385,7 @@ def any_roof(rng):
     }
 
 
-def any_mill(rng):
+def draw_mill(rng):
     shortest = rng.choice([1000, 1000, 2000, rng.randint(1000, 4000), rng.randint(1000, 30_000)])
     step = rng.choice([1, 10, 100, 500, 3000, rng.randint(1, 3000)])
     near = min(shortest + rng.randint(0, 3000), 30_000)
@@ -378,20 +398,7 @@ def by_rise(rng, roof):
     degrees = max(roof["pitch"] + rng.uniform(-1, 1), 0)
     rise = round(run_of(roof) * math.tan(math.radians(degrees)))
     others = {name: value for name, value in roof.items() if name != "pitch"}
-    return {**others, "rise": rise, **rng.choice([{}, {}, any_mill(rng)])}
-
-
-def check_random_roofs():
-    rng = random.Random(1)
-    roofs = [draw(rng) for draw in (random_roof, any_roof) for _ in range(300)]
-    outcomes = {"exact", "grouped", "invalid rib", "no-cover", "too-many-sheets"}
-    assert outcomes_of(roofs) == outcomes
-    assert outcomes_of({**roof, **any_mill(rng)} for roof in roofs) == outcomes | {"no-length"}
-
-    # Few roofs with too many sheets have a rise that's in range.
-    store = {"shape": "gable", "length": 100_000, "width": 100_000, "pitch": 20, "overhang": 600}
-    risen = (by_rise(rng, roof) for roof in (*roofs, {**store, "truck": 1000}))
-    assert outcomes_of(risen) == outcomes | {"no-length", "invalid rise"}
+    return {**others, "rise": rise, **rng.choice([{}, {}, draw_mill(rng)])}
 
 
 def outcomes_of(roofs):
@@ -402,6 +409,20 @@ def outcomes_of(roofs):
         except AssertionError as error:
             raise AssertionError(asked) from error
     return outcomes
+
+
+def check_random_roofs():
+    rng = random.Random(1)
+    kinds = (draw_moderate_roof, draw_full_range_roof)
+    roofs = [draw(rng) for draw in kinds for _ in range(300)]
+    outcomes = {"exact", "grouped", "invalid rib", "no-cover", "too-many-sheets"}
+    assert outcomes_of(roofs) == outcomes
+    assert outcomes_of({**roof, **draw_mill(rng)} for roof in roofs) == outcomes | {"no-length"}
+
+    # Few roofs with too many sheets have a rise that's in range.
+    store = {"shape": "gable", "length": 100_000, "width": 100_000, "pitch": 20, "overhang": 600}
+    risen = (by_rise(rng, roof) for roof in (*roofs, {**store, "truck": 1000}))
+    assert outcomes_of(risen) == outcomes | {"no-length", "invalid rise"}
 
 
 def check_long_thin_roof():
