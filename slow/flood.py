@@ -47,7 +47,7 @@ FLOODS = {
 
 
 def count_unanswered(rate, flood, roofs):
-    """Sends `flood`'s requests over and over, in bursts, while dealers ask about `roofs` in turn."""
+    """Sends `flood` over and over, in bursts, while dealers ask about `roofs` in turn."""
     flood, roofs = itertools.cycle(flood), itertools.cycle(roofs)
     with running_server(), Client() as stranger, Client() as dealer:
         start, sent, asked, answered = time.monotonic(), 0, 0, 0

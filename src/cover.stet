@@ -1,5 +1,5 @@
-// What it means for pieces to cover a roof. Only claims use this, and it calls nothing that unfolds
-// a roof or lays pieces out.
+// What it means for pieces to cover a roof. Only claims use this. It shares just the table of slope
+// factors with the code that unfolds a roof and lays pieces out.
 import ./layout { Piece }
 import ./pitch { level, slope_factor }
 import ./roof { Building, Face, Roof, Shape, Side }

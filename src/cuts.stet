@@ -51,6 +51,6 @@ fn part_text(part: Part) -> Text {
 }
 
 fn piece_text(piece: Piece) -> Text {
-  place = "{piece.side.name} {piece.x},{piece.y} {piece.length}"
-  if piece.is_square() { place } else { "{place} {piece.left}/{piece.right}" }
+  uncut = "{piece.side.name} {piece.x},{piece.y} {piece.length}"
+  if piece.is_square() { uncut } else { "{uncut} {piece.left}/{piece.right}" }
 }

@@ -36,7 +36,7 @@ pub spec fn times_in_parts(parts: [Part], piece: Piece) -> Int {
 }
 
 // Each angled piece, from the longest down, shares a part with the one that saves the most steel.
-pub fn nest(pieces: [Piece], stock: Stock) -> List<Part> {
+pub fn pair_up(pieces: [Piece], stock: Stock) -> List<Part> {
   proved require every piece in pieces { 1 <= piece.length <= stock.longest_sheet() }
 
   claim every part in result { is_usable_part(part, stock) }

@@ -7,11 +7,11 @@ fn piece(left: Int, right: Int) -> Piece {
 }
 
 fn lengths(pieces: [Piece], stock: Stock = corrugated) -> List<Int> {
-  nest(pieces, stock).map(part => part.length).sorted()
+  pair_up(pieces, stock).map(part => part.length).sorted()
 }
 
 test "two pieces that lean the same way share one cut" {
-  expect nest([piece(0, 1000), piece(2000, 3000)], corrugated)
+  expect pair_up([piece(0, 1000), piece(2000, 3000)], corrugated)
     == [Part { length: 3000, piece: piece(2000, 3000), offcut: piece(0, 1000) }]
   expect lengths([piece(2000, 1000), piece(3000, 2000)]) == [4000]
 }
@@ -24,11 +24,11 @@ test "an offcut isn't turned if its ribs would face the wrong way" {
   expect lengths([piece(0, 1000), piece(2000, 3000)], Stock.typical(:box)) == [1000, 3000]
 }
 
-test "square pieces keep their own sheets" {
+test "a square piece is always a part by itself" {
   expect lengths([piece(1000, 1000), piece(1000, 1000), piece(0, 500)]) == [500, 1000, 1000]
 }
 
-test "two pieces share a sheet only if the truck can carry it" {
+test "two pieces are paired only if the truck can carry their part" {
   expect lengths([piece(2000, 3000), piece(3000, 4000)]) == [6000]
   expect lengths([piece(2000, 3000), piece(3001, 4001)]) == [3000, 4001]
 }

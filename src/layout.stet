@@ -75,8 +75,8 @@ fn lay_column(face: Face, stock: Stock, x: Int) -> List<Piece> {
 }
 
 // Courses are numbered from 0 at the eave. A face has as few as the longest sheet allows, and every
-// column shares them, so that one purlin carries each lap. They're equal if any length is sold.
-// Otherwise they take the fewest steps that reach, which are dealt out in turn from the eave.
+// column shares them, so that one purlin carries each lap. Without a mill, they're equal. With one,
+// they take the fewest steps that reach, which are dealt out in turn from the eave.
 fn course_length(face: Face, stock: Stock, course: Int) -> Int {
   require face.height > stock.longest_sheet(), course >= 0
 

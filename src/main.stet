@@ -1,7 +1,8 @@
 // sheets --listen HOST:PORT
 //
-// Answers each UDP datagram that describes a roof with one that lists the sheets to order. It keeps
-// nothing between requests, so a client that hears nothing just sends its request again.
+// Answers each UDP datagram that describes a roof with one that lists the sheets to order, or says
+// how to cut them. It keeps nothing between requests, so a client that hears nothing just sends its
+// request again.
 
 import cli
 import io

@@ -1,5 +1,6 @@
-// What a request's words mean, as README.md describes them. Only claims use this, and it calls
-// nothing that reads a request.
+// What a request's words mean, as README.md describes them. Only claims use this. It shares
+// `nearest_pitch`, `is_too_steep` and `decimal.read` with the code that reads a request, so a
+// mistake in those wouldn't break a claim. rise.tests checks the first two.
 import decimal
 import ./measured { double_run_from, is_steep_enough }
 import ./rise { is_too_steep, nearest_pitch }

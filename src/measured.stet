@@ -20,7 +20,8 @@ pub spec fn double_run_from(roof: Roof, out: Int) -> Int {
 }
 
 // The slope that crosses half of `distance` on the level, squared, is this over
-// `4 * walls * walls`. Here and below, `walls` and `eaves` are the double runs from those lines.
+// `4 * walls * walls`. Here and below, `walls` is the double run from the walls, and `eaves` is the
+// one from the eaves.
 spec fn scaled_slope(walls: Int, rise: Int, distance: Int) -> Int {
   distance * distance * (walls * walls + 4 * rise * rise)
 }
@@ -99,7 +100,7 @@ pub proof fn a_rise_is_covered(envelope: Envelope) {
 }
 
 // What covers the faces covers the measured roof, if their pitch is steep enough.
-pub proof fn faces_stand_for_measured_roof(pieces: [Piece], roof: Roof, rise: Int, stock: Stock) {
+proof fn faces_stand_for_measured_roof(pieces: [Piece], roof: Roof, rise: Int, stock: Stock) {
   require is_steep_enough(roof, rise)
   require every face in roof.faces() { covers(pieces, face, stock) }
 

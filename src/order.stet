@@ -44,7 +44,7 @@ pub fn total_length(lots: [Lot]) -> Int { lots.sum(lot => lot.count * lot.length
 
 // `grouped` has as many sheets as `exact`, and for every length it has no fewer that are that long.
 // So each exact sheet can be matched with its own grouped one that's no shorter. No length is new,
-// so none is too long for the truck. And no sheet passes over a length that's still on the list.
+// so each is sold and fits the truck. And no sheet passes over a length that's still on the list.
 pub spec fn is_rounded_up(exact: [Lot], grouped: [Lot]) -> Bool {
   grouped.sum(lot => lot.count) == exact.sum(lot => lot.count)
     and (every length: Int {

@@ -9,7 +9,7 @@ import ./roof { Face, Roof }
 import ./stock { Stock }
 import ./waste
 
-// This bounds the work for one request. A store of 100 m by 100 m takes about 3,000.
+// This bounds the work for one request. A gable roof of 100 m by 100 m takes about 3,000.
 const max_places = 10_000
 
 pub data TooManySheets {}
@@ -49,7 +49,7 @@ pub fn Plan.new(roof: Roof, stock: Stock) -> Plan {
   // The proof is much slower without this step.
   proof cover.faces_stand_for_roof(pieces, faces, roof, stock)
 
-  sheets = packing.pack(cutting.nest(pieces, stock), stock)
+  sheets = packing.pack(cutting.pair_up(pieces, stock), stock)
   laid_area = waste.laid_area(faces, pieces, stock)
   ridges = roof.ridges()
   Plan { roof, stock, faces, pieces, sheets, ridges, caps: ridge.caps(ridges, stock), laid_area }

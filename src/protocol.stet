@@ -65,9 +65,9 @@ pub spec fn is_list(text: [u8], id: [u8], roof_plan: Plan, shows_pitch: Bool) ->
 
 // A cut is left out only if it would take nothing off.
 spec fn spelled_piece(piece: Piece) -> [u8] {
-  place = "{piece.side.name} {piece.x},{piece.y} {piece.length}".bytes
+  uncut = "{piece.side.name} {piece.x},{piece.y} {piece.length}".bytes
   is_uncut = piece.left == piece.length and piece.right == piece.length
-  if is_uncut { place } else { place + " {piece.left}/{piece.right}".bytes }
+  if is_uncut { uncut } else { uncut + " {piece.left}/{piece.right}".bytes }
 }
 
 pub spec fn spelled_part(part: Part) -> [u8] {

@@ -13,6 +13,8 @@ import ./stock {
   max_length,
 }
 
+// An id and a field's name are the only words that are repeated in a reply, so they're kept short.
+const max_id_size = 16
 const max_name_size = 16
 
 pub type Verb = list | cuts
@@ -47,9 +49,8 @@ pub fn open(datagram: [u8]) -> Envelope? {
   }
 }
 
-// An id and a field's name are the only words that are repeated in a reply.
 fn is_id(word: Str) -> Bool {
-  1 <= word.size <= max_name_size and word.bytes.all(b => b.is_letter() or b.is_digit())
+  1 <= word.size <= max_id_size and word.bytes.all(b => b.is_letter() or b.is_digit())
 }
 
 // No field has a `-` or a `_`. They're let through so that a refusal can name the mistyped word.

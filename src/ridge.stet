@@ -44,7 +44,7 @@ spec fn needed_for(ridge: Int, length: Int, lap: Int) -> Int {
   if ridge <= length or length <= lap { 1 } else { (ridge - lap - 1) / (length - lap) + 1 }
 }
 
-// Each ridge gets just the pieces that it needs, in the dealer's length or else the truck's.
+// Each ridge gets just the pieces that it needs, as long as `cap` if the truck allows.
 pub spec fn are_caps_for(ridges: [Int], stock: Stock, caps: Lot) -> Bool {
   caps.length == min(stock.cap, stock.truck)
     and caps.count == ridges.sum(ridge => needed_for(ridge, caps.length, stock.end_lap))

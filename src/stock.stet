@@ -1,4 +1,4 @@
-// What the dealer sells, and how it has to be lapped and carried. Lengths are in millimeters.
+// The sheets that can be ordered, and how they're lapped and carried. Lengths are in millimeters.
 
 pub const max_length = 30_000
 

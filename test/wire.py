@@ -250,7 +250,8 @@ def check_ridge(roof, ridges, listed):
 
 def check_list(roof, lines, needed, laid):
     faces, ridges = measure(roof)
-    assert lines["profile"] == [roof["profile"], f"sheet={roof['sheet']}", f"cover={cover_of(roof)}"]
+    widths = [f"sheet={roof['sheet']}", f"cover={cover_of(roof)}"]
+    assert lines["profile"] == [roof["profile"], *widths]
     assert lines.get("pitch") == ([f"{roof['pitch']:.1f}"] if "rise" in roof else None)
     check_ridge(roof, ridges, *lines["ridge"])
 
