@@ -34,10 +34,10 @@ README.md explains the words that are used here, such as course, part and place.
 
 **Sharing and grouping**
 - Parts are put on sheets from the longest down. One that's at least `shortest` starts a sheet. A shorter one joins the sheet whose ordered length grows least, of those that can take it, if it grows by less than `shortest`. A tie goes to the sheet that was started first. Otherwise the part starts a sheet.
-- Grouping stops as soon as the reply fits. Each time, it rounds up the length for which that adds the least steel.
+- `CUTS` numbers the sheets in the order that they were started.
+- Each step of grouping rounds up the length for which that adds the least steel.
 - The `pitch` line counts toward a reply's size, so a list that only just fits with `pitch` may be grouped further with `rise`.
 
 **The server**
-- A roof with up to 200 places for pieces (its columns times its courses) is answered at once. Larger ones take turns, in one line for up to 1,000 places and another for the rest. The lines are full at 128 and 256 roofs, which includes the roof whose turn it is.
-- A server that's told to stop doesn't finish its lines, so those roofs have to be sent again.
-- Anyone who can reach the port may ask, and no request is logged or saved. A datagram that's too long is noted on standard error, at most once an hour.
+- The 128 and 256 roofs that fill a line include the one whose turn it is.
+- A datagram that's too long gets no reply, and is noted on standard error at most once an hour.
