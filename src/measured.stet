@@ -100,7 +100,7 @@ pub proof fn a_rise_is_covered(envelope: Envelope) {
 }
 
 // What covers the faces covers the measured roof, if their pitch is steep enough.
-proof fn faces_stand_for_measured_roof(pieces: [Piece], roof: Roof, rise: Int, stock: Stock) {
+pub proof fn faces_stand_for_measured_roof(pieces: [Piece], roof: Roof, rise: Int, stock: Stock) {
   require is_steep_enough(roof, rise)
   require every face in roof.faces() { covers(pieces, face, stock) }
 
@@ -120,7 +120,6 @@ proof fn on_its_face(roof: Roof, rise: Int, face: Face, point: Point) {
 
   walls = double_run_from(roof, 0)
   eaves = double_run_from(roof, roof.overhang)
-  prove face.height == whole_slope(roof)
   under_face(walls, rise, eaves, face.height, eaves, point.y)
   under_face(walls, rise, eaves, face.height, 2 * point.x, point.y)
   under_face(walls, rise, eaves, face.height, 2 * (face.width - point.x), point.y)

@@ -61,8 +61,7 @@ pub fn pack(parts: [Part], stock: Stock) -> List<Sheet> {
   mill = stock.mill else return parts.map(part => sheet_for(part, stock))
   var waiting = parts.sorted_by(part => part.length), sheets = List<Sheet>()
   while waiting.pop() is some(part) {
-    invariant every other in waiting { is_usable_part(other, stock) }
-    invariant every sheet in sheets { is_well_packed(sheet, stock) }
+    invariant every sheet in sheets { is_well_packed(sheet, stock) }  // as each part is added
     invariant every piece: Piece {
       times_in_sheets(sheets, piece) + times_in_parts(waiting, piece)
         == times_in_parts(parts, piece)
